@@ -1,0 +1,38 @@
+// What the ferry's pull does to a tangle: the loose loops run out, and the rest remain.
+import ./loops { Loop, alternating_pairs, interlock }
+
+// A loop is loose if it grips no other.
+pub fn is_loose(one: Loop, all: [Loop]) -> Bool { not all.any(other => interlock(one, other)) }
+
+// The loose loops, in the order that they run out. The one that's nearest the ferry goes first.
+pub fn running_order(all: [Loop]) -> List<Loop> {
+  claim every one in all {
+    result.has(one) == every other in all { not interlock(one, other) }
+  }
+
+  claim every one in result { all.has(one) }
+
+  all.filter(one => is_loose(one, all)).reversed()
+}
+
+// The loops that are left when every loose one has run out.
+pub fn remainder(all: [Loop]) -> List<Loop> {
+  claim every one in all {
+    result.has(one) == any other in all { interlock(one, other) }
+  }
+
+  claim every one in result { all.has(one) }
+
+  // Losing the loose loops costs no grip.
+  claim alternating_pairs(result) == alternating_pairs(all)
+
+  var kept = List<Loop>()
+  for at, one in all {
+    invariant kept == all[..at].filter(it => not is_loose(it, all))
+    invariant alternating_pairs(kept) == alternating_pairs(all[..at])
+
+    if not is_loose(one, all) { kept.push(one) }
+  }
+
+  kept
+}

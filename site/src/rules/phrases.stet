@@ -1,0 +1,47 @@
+// Which phrases may be tied, and how much grip they have.
+import ./loops { alternating_pairs, grip, pair_off }
+
+// What a deckhand has to work with. The rope's length is the number of letters that fit on it.
+pub data Gear { locker: List<Text>, rope_length: Size }
+
+pub type Problem = no_words | not_in_locker(Text) | used_twice(Text) | too_long(extra_letters: Int)
+
+// Takes what was typed apart into words. Case doesn't matter, and punctuation counts as a space.
+pub fn words_in(typed: Str) -> List<Text> {
+  var plain = ""
+  for char in typed.lower_ascii().chars {
+    plain.push_char(if char.is_space() or ",.;:!?-".chars.has(char) { ' ' } else { char })
+  }
+
+  plain.words().list().map(word => Text(word))
+}
+
+// The letters that lie along the rope. The spaces between words take up none of it.
+pub fn letters_of(words: [Text]) -> Text { words.join("") }
+
+pub fn grip_of(words: [Text]) -> Int {
+  claim result == alternating_pairs(pair_off(letters_of(words)))
+
+  grip(pair_off(letters_of(words)))
+}
+
+// A phrase may be tied if its words come from the locker, each at most once, and fit on the rope.
+pub spec fn Gear.allows(self, words: [Text]) -> Bool {
+  words.size > 0
+    and letters_of(words).size <= @rope_length
+    and every at in 0..words.size { @locker.has(words[at]) and not words[..at].has(words[at]) }
+}
+
+// The first thing that stops this phrase from being tied, if anything does.
+pub fn Gear.problem_with(self, words: [Text]) -> Problem? {
+  claim (result is none) == @allows(words)
+
+  if words.is_empty() { return :no_words }
+  for at, word in words {
+    if not @locker.has(word) { return :not_in_locker(word) }
+    if words[..at].has(word) { return :used_twice(word) }
+  }
+
+  extra_letters = letters_of(words).size - @rope_length
+  if extra_letters > 0 { :too_long(extra_letters) } else { none }
+}

@@ -1,0 +1,62 @@
+// A berth is one puzzle: some gear, and a tide to hold against.
+import ./bosun
+import ./loops { alternating_pairs, pair_off }
+import ./phrases { Gear, grip_of, letters_of }
+import ./strain { remainder }
+
+// How hard a tide runs, as a percentage of the known phrase's grip.
+pub type Strength = Int where 1 <= it <= 100
+
+pub type Berth {
+  pub readonly gear: Gear,
+  pub readonly known: List<Text>,
+  pub readonly best_grip: Int,
+  pub readonly demand: Int,
+}
+  // The tide never demands more grip than a known phrase achieves on this length of rope.
+  claim @gear.allows(@known) and @best_grip == alternating_pairs(pair_off(letters_of(@known)))
+  claim @demand <= @best_grip
+  // Nor does it ever let a rope hold that has no grip at all.
+  claim @demand >= 1
+
+// A perfect mooring has as much grip as the known phrase.
+pub type Outcome = adrift | moored | perfect
+
+pub data Trial { words: List<Text>, grip: Int, outcome: Outcome }
+
+// There's no berth if the bosun can't get any grip from this gear.
+pub fn Berth.for_gear(gear: Gear, strength: Strength) -> Berth? {
+  known = bosun.best_phrase(gear)
+  best_grip = grip_of(known)
+  if gear.problem_with(known) is not none or best_grip == 0 { return none }
+  Berth { gear, known, best_grip, demand: (best_grip * strength).ceil_div(100) }
+}
+
+// Tries a phrase against the tide. There's no trial if the phrase may not be tied.
+pub fn Berth.try_phrase(self, words: [Text]) -> Trial? {
+  spec grip_left = alternating_pairs(remainder(pair_off(letters_of(words))))
+  claim (result is not none) == @gear.allows(words)
+  claim if result is some(trial) {
+    trial.words == words
+      and trial.grip == grip_left
+      and (trial.outcome != :adrift) == (grip_left >= @demand)
+      and (trial.outcome == :perfect) == (grip_left >= @best_grip)
+  }
+
+  if @gear.problem_with(words) is not none { return none }
+  grip = grip_of(words)
+  outcome = if grip < @demand {
+    Outcome.adrift
+  } else if grip < @best_grip {
+    :moored
+  } else {
+    :perfect
+  }
+
+  Trial { words, grip, outcome }
+}
+
+// Nobody is ever set a berth that can't be won.
+pub proof fn every_berth_can_be_won(berth: Berth) {
+  claim berth.try_phrase(berth.known) is some(trial) and trial.outcome == :perfect
+}

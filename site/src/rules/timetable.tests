@@ -1,0 +1,38 @@
+test "the built-in words are short, plain and all different" {
+  expect built_in_words.size > 500 and Set.of(built_in_words).size == built_in_words.size
+  for word in built_in_words {
+    expect 3 <= word.size <= 7 and word.bytes.all(letter => letter is 'a'..='z')
+  }
+}
+
+fn expect_fair_day(day: Date) {
+  for sailing in Sailing.all {
+    berth = berth_for(day, sailing)
+    expect berth.gear.rope_length == sailing.rope_length
+    expect Set.of(berth.gear.locker).size == sailing.locker_size
+    expect berth.gear.locker.all(word => built_in_words.has(word))
+    expect berth.best_grip >= sailing.least_grip
+    expect berth.try_phrase(berth.known)?.outcome == :perfect
+    expect 2 * berth.demand > berth.best_grip
+  }
+}
+
+test "every sailing of a whole month can be won with built-in words" {
+  set_time_limit(120s)
+  for number in 20_827..20_857 { expect_fair_day(Date.from_day_number(number)) }
+}
+
+test "so can those of days that are far away" {
+  text = each("1969-12-31", "2400-02-29", "9999-12-31")
+  expect_fair_day(Date.parse(text) else panic("not a date"))
+}
+
+// If this fails, the word list or the drawing of lockers has changed, and so has every past day.
+test "a day's locker is always the same" {
+  berth = berth_for(Date.from_day_number(20_827), :dawn)
+  expect berth.gear.locker == ["bacon", "gold", "mate", "oar", "quiet", "rough", "travel", "yard"]
+
+  // In GOLD YARD OAR, O grips A and R, D grips A and R, and A grips R. The tide is a spring.
+  expect berth.known == ["gold", "yard", "oar"] and berth.best_grip == 5 and berth.demand == 4
+  expect berth_for(Date.from_day_number(20_828), :dawn).gear != berth.gear
+}

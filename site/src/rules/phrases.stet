@@ -19,6 +19,12 @@ pub fn words_in(typed: Str) -> List<Text> {
 // The letters that lie along the rope. The spaces between words take up none of it.
 pub fn letters_of(words: [Text]) -> Text { words.join("") }
 
+// What goes on the rope while a phrase is being typed, when it may be too long or not all letters.
+pub fn letters_that_fit(words: [Text], rope_length: Size) -> List<u8> {
+  letters = letters_of(words).bytes.filter(letter => letter is 'a'..='z')
+  letters[..min(letters.size, rope_length)]
+}
+
 pub fn grip_of(words: [Text]) -> Int {
   claim result == alternating_pairs(pair_off(letters_of(words)))
 

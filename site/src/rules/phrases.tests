@@ -3,6 +3,8 @@ expect words_in("  Port,   STORM! ") == ["port", "storm"]
 expect words_in("café 9") == ["café", "9"]
 
 expect letters_of(["port", "storm"]) == "portstorm"
+expect letters_that_fit(["port", "storm"], 6) == "portst".bytes
+expect letters_that_fit(["café", "9", "o'er"], 9) == "cafoer".bytes
 expect grip_of(["port", "storm"]) == 1
 
 // The order of the words matters.

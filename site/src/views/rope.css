@@ -1,0 +1,19 @@
+path { fill: none; }
+.edge { stroke: #4a2f17; stroke-width: 12.5; }
+.hemp { stroke: #ecc78a; stroke-width: 9; stroke-linecap: square; }
+.twists { stroke: #a5733a; stroke-width: 1.7; stroke-linecap: round; }
+.spare { fill: #fffaf0; stroke: #4a2f17; stroke-width: 2; }
+
+.pinch {
+  stroke: var(--twine);
+  stroke-width: 40;
+  stroke-linecap: round;
+  animation: pinch 0.45s ease-in;
+}
+
+.bead circle { fill: #fffaf0; stroke: #4a2f17; stroke-width: 1.5; }
+.bead text { fill: #22303f; font-size: 19px; font-weight: 700; text-anchor: middle; }
+
+@keyframes pinch {
+  from { stroke-width: 3; opacity: 0.3; }
+}

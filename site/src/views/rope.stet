@@ -1,0 +1,45 @@
+// The rope, its pinches and its letters, drawn along a chain of points.
+import ../deck
+import ../rules/loops { Loop }
+import ../shapes/cord
+import ../shapes/points { Point }
+import ../shapes/tangle { bead_radius, point_of }
+
+pub view RopeDrawing(chain: [Point], rope_length: Size) {
+  <g class="rope">
+    // Drawing every other span first makes the rope weave over and under itself.
+    for span in 0..=rope_length by 2 { <Span chain={chain} span={span}/> }
+    for span in 1..=rope_length by 2 { <Span chain={chain} span={span}/> }
+    for number, one in deck.loops key one.end {
+      if one.end < rope_length { <Pinch chain={chain} one={one} number={number}/> }
+    }
+    for place in 0..rope_length {
+      at = chain[point_of(place)]
+      if deck.letters.get(place) is some(letter) {
+        <g class="bead" transform="translate({at.written()})">
+          <circle r={bead_radius - 1.0}/>
+          <text y="6.5">{capital(letter)}</text>
+        </g>
+      } else {
+        <circle class="spare" cx={at.x} cy={at.y} r="5"/>
+      }
+    }
+  </g>
+}
+
+pub fn capital(letter: u8) -> Text { "{Char(letter)}".upper_ascii() }
+
+view Span(chain: [Point], span: Int) {
+  line = cord.center_line(chain, span, span + 1)
+
+  <path class="edge" d={line}/>
+  <path class="hemp" d={line}/>
+  <path class="twists" d={cord.twists(chain, span)}/>
+}
+
+view Pinch(chain: [Point], one: Loop, number: Int) {
+  <path
+    class="pinch twine-{number}"
+    d="M{chain[point_of(one.start)].written()}L{chain[point_of(one.end)].written()}"
+  />
+}

@@ -13,3 +13,7 @@
 .twine-7 { --twine: #86a014; }
 .twine-8 { --twine: #5b68ea; }
 .twine-9 { --twine: #b0703c; }
+
+@media (prefers-reduced-motion: reduce) {
+  *, ::before, ::after { animation: none !important; transition: none !important; }
+}

@@ -4,16 +4,22 @@ import ../screen
 import ../shapes/motion { Motion }
 import ../shapes/stage { stage_height }
 import ../shapes/tangle { Rope, lay_out }
+import ./ferry { Ferry }
 import ./rope { RopeDrawing }
+import ./scenery { Backdrop, Foreground, Quay }
 
 pub view Harbor() {
   <svg
     id="harbor"
+    class="dawn"
     viewBox="0 0 {screen.stage.width} {stage_height}"
     role="img"
     aria-label="A rope with {deck.loops.size.with_noun("loop", "loops")}, from the quay to a ferry"
   >
+    <Backdrop stage={screen.stage} phase={50}/>
+    <Quay stage={screen.stage}/>
     <Rigging key={deck.rope_length} rope_length={deck.rope_length}/>
+    <Foreground stage={screen.stage}/>
   </svg>
 }
 
@@ -43,5 +49,6 @@ view Rigging(rope_length: Size) {
     @motion = Motion.resting_at(@target)
   }
 
+  <Ferry at={@motion.chain[@motion.chain.size - 1]} scale={screen.stage.ferry_scale}/>
   <RopeDrawing chain={@motion.chain} rope_length={rope_length}/>
 }

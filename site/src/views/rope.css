@@ -2,6 +2,7 @@ path { fill: none; }
 .edge { stroke: #4a2f17; stroke-width: 12.5; }
 .hemp { stroke: #ecc78a; stroke-width: 9; stroke-linecap: square; }
 .twists { stroke: #a5733a; stroke-width: 1.7; stroke-linecap: round; }
+.turn { fill: #ecc78a; stroke: #4a2f17; stroke-width: 1.8; }
 .spare { fill: #fffaf0; stroke: #4a2f17; stroke-width: 2; }
 
 .pinch {

@@ -10,6 +10,7 @@ pub view RopeDrawing(chain: [Point], rope_length: Size) {
     // Drawing every other span first makes the rope weave over and under itself.
     for span in 0..=rope_length by 2 { <Span chain={chain} span={span}/> }
     for span in 1..=rope_length by 2 { <Span chain={chain} span={span}/> }
+    <Turns at={chain[0]}/>
     for number, one in deck.loops key one.end {
       if one.end < rope_length { <Pinch chain={chain} one={one} number={number}/> }
     }
@@ -35,6 +36,15 @@ view Span(chain: [Point], span: Int) {
   <path class="edge" d={line}/>
   <path class="hemp" d={line}/>
   <path class="twists" d={cord.twists(chain, span)}/>
+}
+
+// The turns of rope that go round the bollard.
+view Turns(at: Point) {
+  <g transform="translate({at.written()})">
+    for turn in 0..2 {
+      <rect class="turn" x="-16" y={8 * turn - 7} width="32" height="9" rx="4.5"/>
+    }
+  </g>
 }
 
 view Pinch(chain: [Point], one: Loop, number: Int) {

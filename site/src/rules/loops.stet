@@ -114,3 +114,29 @@ pub spec fn alternating_pairs(loops: [Loop]) -> Int {
   before = loops[..loops.size - 1]
   alternating_pairs(before) + before.count(earlier => interlock(earlier, later))
 }
+
+// Two loops that interlock, by their positions in a list of loops.
+pub data Grip { earlier: Size, later: Size }
+
+// The pairs that `grip` counts.
+pub fn grips_among(loops: [Loop]) -> List<Grip> {
+  claim result.size == alternating_pairs(loops)
+  claim every found in result {
+    found.earlier < found.later < loops.size and interlock(loops[found.earlier], loops[found.later])
+  }
+
+  var grips = List<Grip>()
+  for later in 0..loops.size {
+    invariant grips.size == alternating_pairs(loops[..later])
+
+    for earlier in 0..later {
+      invariant grips.size
+        == alternating_pairs(loops[..later])
+          + loops[..earlier].count(one => interlock(one, loops[later]))
+
+      if interlock(loops[earlier], loops[later]) { grips.push(Grip { earlier, later }) }
+    }
+  }
+
+  grips
+}

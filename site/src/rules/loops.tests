@@ -19,6 +19,9 @@ expect grip(pair_off("murmur")) == 3
 expect grip(pair_off("portstorm")) == 1
 expect grip(pair_off("hotshots")) == 6
 
+expect grips_among(pair_off("noon")) == []
+expect grips_among(pair_off("portstorm")) == [Grip { earlier: 1, later: 2 }]
+
 // This counts grip without making any loops. Each letter is renamed for the pair that it's in, and
 // then every four places that read x, y, x, y are one grip.
 fn grip_by_reading(letters: [u8]) -> Int {

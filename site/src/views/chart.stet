@@ -1,0 +1,78 @@
+// The same rope pulled straight, so that a person can see which loops interlock.
+import ../deck
+import ../rules/loops { Loop }
+import ../screen
+import ../shapes/brackets { crossings_of, levels_of }
+import ./rope { capital }
+
+const chart_height = 150.0
+const rope_y = 128.0
+const bracket_foot = 110.0
+
+// These are the first letter's position, and the gaps between letters and between levels.
+data Grid { left: F64, across: F64, up: F64 }
+
+fn Grid.fitting(width: F64, rope_length: Size, level_count: Int) -> Grid {
+  across = min(52.0, (width - 16.0) / F64(rope_length))
+  up = min(24.0, 100.0 / F64(level_count))
+  Grid { left: (width - across * F64(rope_length - 1)) / 2.0, across, up }
+}
+
+fn Grid.x(self, place: Int) -> F64 { @left + @across * F64(place) }
+
+fn Grid.y(self, level: Int) -> F64 { bracket_foot - @up * F64(level) }
+
+fn Grid.bracket(self, one: Loop, level: Int) -> Text {
+  up = "M{@x(one.start)} {rope_y}V{@y(level) + 7.0}q0-7 7-7"
+  "{up}H{@x(one.end) - 7.0}q7 0 7 7V{rope_y}"
+}
+
+pub view Chart() {
+  live levels = levels_of(deck.loops)
+  live grid = Grid.fitting(screen.stage.width, deck.rope_length, @levels.max() else 1)
+
+  <svg
+    class="chart"
+    viewBox="0 0 {screen.stage.width} {chart_height}"
+    role="img"
+    aria-label={described()}
+  >
+    <path class="line" d="M0 {rope_y}H{screen.stage.width}"/>
+    if deck.loops.is_empty() {
+      <text class="hint" x={screen.stage.width / 2.0} y="66">
+        "Matching letters will be joined here."
+      </text>
+    }
+    for number, one in deck.loops key one.end {
+      <path class="bracket twine-{number}" d={@grid.bracket(one, @levels[number])} pathLength="1"/>
+    }
+    for number, crossing in crossings_of(deck.loops) key number {
+      <circle class="crossing" cx={@grid.x(crossing.place)} cy={@grid.y(crossing.level)} r="4.5"/>
+    }
+    for place in 0..deck.rope_length {
+      <Tile place={place} x={@grid.x(place)} width={min(34.0, @grid.across - 3.0)}/>
+    }
+  </svg>
+}
+
+view Tile(place: Int, x: F64, width: F64) {
+  if deck.letters.get(place) is some(letter) {
+    number = deck.loops.find_where(one => one.start == place or one.end == place)
+    <g class="tile twine-{number else -1}" class.paired={number is not none}>
+      <rect x={x - width / 2.0} y={rope_y - 16.0} width={width} height="32" rx="8"/>
+      <text x={x} y={rope_y + 7.0}>{capital(letter)}</text>
+    </g>
+  } else {
+    <circle class="room" cx={x} cy={rope_y} r="5"/>
+  }
+}
+
+// What the chart shows, for someone who can't see it.
+fn described() -> Text {
+  if deck.loops.is_empty() { return "Chart: no loops" }
+  named = deck.loops.map(one => {
+    "{capital(deck.letters[one.start])} from {one.start + 1} to {one.end + 1}"
+  })
+
+  "Chart of loops: {named.join(", ")}"
+}

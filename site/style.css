@@ -1,6 +1,46 @@
 @import "stet/look";
 
-@palette { color: #b8402a; gray: warm }
+@palette { color: #22598c; gray: warm }
+
+:root {
+  --font-size: 15px;
+  --font-heading: "Iowan Old Style", "Palatino Linotype", Palatino, Georgia, serif;
+  --radius: 9px;
+  --navy: light-dark(#1c3049, #3f6592);
+}
+
+html, body { background: light-dark(#f7f0e1, #14181f); }
+
+/* The page is no wider than lets the whole picture and its chart fit in the window's height. */
+.page { max-width: clamp(1040px, 142vh + 130px, 1560px); margin: auto; padding: 14px 24px 24px; }
+
+.page > header { display: flex; flex-wrap: wrap; gap: 4px 20px; align-items: center; margin-bottom: 14px; }
+.page > header hgroup { margin-right: auto; }
+h1, h2 { font-family: var(--font-heading); }
+h1 { font-size: 1.75rem; }
+
+.quayside {
+  display: grid;
+  grid-template-columns: minmax(0, 1fr) 350px;
+  gap: 24px;
+  align-items: start;
+  margin: 0;
+  padding: 0;
+}
+
+.picture {
+  overflow: hidden;
+  border-radius: 16px;
+  background: var(--card);
+  box-shadow: 0 1px 2px #0002, 0 10px 30px -12px #0005;
+}
+
+.controls { display: grid; gap: 16px; }
+
+@media (max-width: 899px) {
+  .page { padding: 10px 12px 24px; }
+  .quayside { grid-template-columns: minmax(0, 1fr); gap: 14px; }
+}
 
 /* Each loop is pinched with its own color of twine. A rope has room for ten loops. */
 .twine-0 { --twine: #e0492f; }

@@ -1,11 +1,57 @@
+import widgets/tabs
+
 import ./deck
+import ./today
 import ./views/chart { Chart }
 import ./views/harbor { Harbor }
+import ./views/orders { Orders }
+import ./views/phrase_form { PhraseForm }
+
+table Section | title: Str {
+  tides       | "Today’s tide"
+  practice    | "Practice"
+}
+
+live section: Section = match deck.job {
+  :sailing(_, _) => :tides
+  :practice => :practice
+}
+
+fn open(chosen: Section) {
+  deck.take_up(match chosen {
+    :tides => :sailing(today.date, :dawn)
+    :practice => :practice
+  })
+}
 
 view Page() {
-  <main>
-    <Harbor/>
-    <Chart/>
-    <label>"Your phrase" <input value={deck.typed} on.input={deck.set_typed(value)}/></label>
-  </main>
+  <div class="page">
+    <header>
+      <hgroup>
+        <h1>"A Hitch in the Word"</h1>
+        <p>"Matching letters make loops. Loops that interlock grip."</p>
+      </hgroup>
+      <tabs.Tabs
+        id="jobs"
+        aria-label="Jobs"
+        items={Section.all}
+        selected={@section}
+        on.select={open(value)}
+      >
+        view label(tab) { {tab.title} }
+      </tabs.Tabs>
+    </header>
+    <main>
+      <tabs.Panel id="jobs" class="quayside">
+        <div class="picture">
+          <Harbor/>
+          <Chart/>
+        </div>
+        <div class="controls">
+          <Orders/>
+          <PhraseForm/>
+        </div>
+      </tabs.Panel>
+    </main>
+  </div>
 }

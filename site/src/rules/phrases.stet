@@ -4,7 +4,12 @@ import ./loops { alternating_pairs, grip, pair_off }
 // What a deckhand has to work with. The rope's length is the number of letters that fit on it.
 pub data Gear { locker: List<Text>, rope_length: Size }
 
-pub type Problem = no_words | not_in_locker(Text) | used_twice(Text) | too_long(extra_letters: Int)
+pub type Problem =
+  | no_words
+  | not_in_locker(Text)
+  | used_twice(Text)
+  | too_long(extra_letters: Int)
+  | not_letters
 
 // Takes what was typed apart into words. Case doesn't matter, and punctuation counts as a space.
 pub fn words_in(typed: Str) -> List<Text> {
@@ -50,4 +55,23 @@ pub fn Gear.problem_with(self, words: [Text]) -> Problem? {
 
   extra_letters = letters_of(words).size - @rope_length
   if extra_letters > 0 { :too_long(extra_letters) } else { none }
+}
+
+// The practice rope has no locker, so any letters will do if they fit.
+pub fn practice_problem(words: [Text], rope_length: Size) -> Problem? {
+  letters = letters_of(words)
+  if letters.is_empty() { return :no_words }
+  if letters.bytes.any(letter => letter is not 'a'..='z') { return :not_letters }
+  if letters.size > rope_length { :too_long(letters.size - rope_length) } else { none }
+}
+
+// The phrase with a word from the locker added to its end, or taken out if it's already there. Any
+// half-typed or unknown words are dropped.
+pub fn Gear.toggled(self, words: [Text], word: Str) -> List<Text> {
+  others = words.filter(other => other != word and @locker.has(other))
+  if words.has(word) { others } else { others + [Text(word)] }
+}
+
+pub fn Gear.can_toggle(self, words: [Text], word: Str) -> Bool {
+  words.has(word) or letters_of(@toggled(words, word)).size <= @rope_length
 }

@@ -21,3 +21,12 @@ expect problem("sea stor") == :not_in_locker("stor")
 expect problem("portstorm") == :not_in_locker("portstorm")
 expect problem("sea SEA") == :used_twice("sea")
 expect problem("port storm sea") == :too_long(3)
+
+test "a word is toggled onto the end of a phrase, if there's room, and out of any part of it" {
+  gear = Gear { locker: ["port", "storm", "sea"], rope_length: 8 }
+  expect gear.toggled(["sea", "sto"], "storm") == ["sea", "storm"]
+  expect gear.toggled(["sea", "port", "sea"], "sea") == ["port"]
+  expect gear.can_toggle(["sea", "sto"], "storm")
+  expect not gear.can_toggle(["port"], "storm")
+  expect gear.can_toggle(["port", "storm", "sea"], "sea")
+}

@@ -1,5 +1,7 @@
 // The picture of the harbor, where the rope curls between the quay and the ferry.
 import ../deck
+import ../rules/moon
+import ../rules/timetable { Sailing }
 import ../screen
 import ../shapes/motion { Motion }
 import ../shapes/stage { stage_height }
@@ -9,14 +11,17 @@ import ./rope { RopeDrawing }
 import ./scenery { Backdrop, Foreground, Quay }
 
 pub view Harbor() {
+  live hour: Sailing = if deck.job is :sailing(_, sailing) { sailing } else { :noon }
+  live phase = if deck.job is :sailing(day, _) { moon.phase_on(day) } else { 0 }
+
   <svg
     id="harbor"
-    class="dawn"
+    class="{@hour.name}"
     viewBox="0 0 {screen.stage.width} {stage_height}"
     role="img"
     aria-label="A rope with {deck.loops.size.with_noun("loop", "loops")}, from the quay to a ferry"
   >
-    <Backdrop stage={screen.stage} phase={50}/>
+    <Backdrop stage={screen.stage} phase={@phase}/>
     <Quay stage={screen.stage}/>
     <Rigging key={deck.rope_length} rope_length={deck.rope_length}/>
     <Foreground stage={screen.stage}/>

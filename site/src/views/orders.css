@@ -1,0 +1,4 @@
+.orders { display: grid; gap: 12px; }
+h2 { font-size: 1.4rem; }
+.segmented { display: flex; width: 100%; }
+.segmented button { flex: 1; }

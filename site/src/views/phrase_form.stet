@@ -1,0 +1,73 @@
+// Where the deckhand types a phrase, or picks its words from the locker.
+import ../deck
+import ../rules/phrases { Gear }
+
+pub view PhraseForm() {
+  live mistake = mistake_made()
+
+  <form>
+    <div class="entry">
+      <label for="phrase">"Your phrase"</label>
+      <input
+        id="phrase"
+        value={deck.typed}
+        on.input={deck.set_typed(value)}
+        placeholder={if deck.berth is none { "Type anything" } else { "Type or pick words" }}
+        maxlength="60"
+        autocomplete="off"
+        autocapitalize="none"
+        spellcheck="false"
+        aria-describedby="advice"
+      />
+      <button type="button" class="ghost small" disabled={deck.typed.is_empty()} on.click={clear()}>
+        "Clear"
+      </button>
+      <small id="advice" class.danger={@mistake is not none} aria-live="polite">
+        {@mistake else room_left()}
+      </small>
+    </div>
+    if deck.berth is some(berth) { <Locker gear={berth.gear}/> }
+  </form>
+}
+
+view Locker(gear: Gear) {
+  <div class="locker" role="group" aria-label="Locker">
+    for word in gear.locker {
+      <button
+        type="button"
+        aria-pressed={deck.words.has(word)}
+        disabled={not gear.can_toggle(deck.words, word)}
+        on.click={deck.toggle(word)}
+      >
+        {word}
+      </button>
+    }
+  </div>
+}
+
+fn clear() { deck.set_typed("") }
+
+fn room_left() -> Text {
+  room = deck.rope_length - deck.letters.size
+  if room == 0 { "The rope is full." } else { "Room for {room.with_noun("letter", "letters")}." }
+}
+
+fn mistake_made() -> Text? {
+  match try deck.problem {
+    :no_words => none
+    :not_in_locker(word) if is_being_typed(word) => none
+    :not_in_locker(word) => "“{word}” isn’t in the locker."
+    :used_twice(word) if is_being_typed(word) => none
+    :used_twice(word) => "The locker has only one “{word}”."
+    :too_long(extra) => "That’s {extra.with_noun("letter", "letters")} too long for this rope."
+    :not_letters => "Only the letters A to Z go on a rope."
+  }
+}
+
+// The last word isn't a mistake yet if more letters could make it one from the locker.
+fn is_being_typed(word: Str) -> Bool {
+  locker = deck.berth?.gear.locker else return false
+  deck.typed.lower_ascii().ends_with(word)
+    and deck.words.last() == word
+    and locker.any(whole => whole != word and whole.starts_with(word))
+}

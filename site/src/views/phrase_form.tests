@@ -1,0 +1,57 @@
+import test_tabs { css }
+
+import ../helpers { open_practice, open_today, text_at }
+
+with test_tabs
+
+test "words are picked from the locker and put back, and those that won't fit can't be picked" {
+  tab = open_today()
+  expect tab.texts(css(".locker button")).join(" ").lower_ascii()
+    == "bait bitter green hoist honest moon old sheet"
+  expect text_at(tab, "#advice") == "Room for 11 letters."
+  tab.click("moon")
+  tab.click("bait")
+  expect tab.value("Your phrase") == "moon bait "
+    and text_at(tab, "#advice") == "Room for 3 letters."
+  expect tab.is_enabled("old") and tab.is_disabled("green")
+  tab.click("old")
+  expect text_at(tab, "#advice") == "The rope is full."
+  tab.click("moon")
+  expect tab.texts(css(".bead")).join("") == "BAITOLD"
+  expect tab.count(css(".locker [aria-pressed=true]")) == 2
+  tab.click("Clear")
+  expect tab.value("Your phrase") == "" and tab.count(css(".bead")) == 0
+}
+
+test "picking a word finishes one that's half typed" {
+  tab = open_today()
+  tab.type("Your phrase", "OLD ho")
+  expect text_at(tab, "#advice") == "Room for 6 letters."
+  tab.click("honest")
+  expect tab.value("Your phrase") == "old honest "
+}
+
+test "a mistake is named" {
+  (typed, advice) = each(
+    ("old salt", "“salt” isn’t in the locker."),
+    ("hon ", "“hon” isn’t in the locker."),
+    ("hon old", "“hon” isn’t in the locker."),
+    ("old OLD", "The locker has only one “old”."),
+    ("honest bitter", "That’s 1 letter too long for this rope."),
+  )
+
+  tab = open_today()
+  tab.type("Your phrase", typed)
+  expect text_at(tab, "#advice") == advice
+}
+
+test "the practice rope takes any 20 letters, and nothing else" {
+  tab = open_practice()
+  tab.type("Your phrase", "zzz zzz")
+  expect text_at(tab, "#advice") == "Room for 14 letters."
+  tab.type("Your phrase", "José 7")
+  expect text_at(tab, "#advice") == "Only the letters A to Z go on a rope."
+  tab.type("Your phrase", "a".repeat(23))
+  expect text_at(tab, "#advice") == "That’s 3 letters too long for this rope."
+  expect tab.count(css(".bead")) == 20
+}

@@ -1,6 +1,7 @@
 // Which job the deckhand is on, what they've typed, and what that puts on the rope.
 import time { Date }
 
+import ./pull
 import ./rules/berth { Berth }
 import ./rules/loops { pair_off }
 import ./rules/phrases { Problem }
@@ -33,9 +34,15 @@ pub live problem: Problem? = match @berth {
   none => phrases.practice_problem(@words, practice_length)
 }
 
-pub fn take_up(next: Job) { @job = next }
+pub fn take_up(next: Job) {
+  pull.call_off()
+  @job = next
+}
 
-pub fn set_typed(text: Str) { @drafts[@job] = text }
+pub fn set_typed(text: Str) {
+  pull.call_off()
+  @drafts[@job] = text
+}
 
 pub fn toggle(word: Str) {
   gear = @berth?.gear else return

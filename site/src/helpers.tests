@@ -1,4 +1,4 @@
-import test_tabs { BrowserTab, css, open_tab }
+import test_tabs { BrowserTab, css, open_tab, wait }
 
 pub fn open_practice() -> BrowserTab {
   tab = open_tab("/")
@@ -12,6 +12,16 @@ pub fn open_today() -> BrowserTab {
   tab.click("Today’s tide")
   tab
 }
+
+// Ties a phrase, and waits for the ferry's pull to play out.
+pub fn try_out(tab: BrowserTab, phrase: Str) {
+  tab.set_frame_rate(4)
+  tab.type("Your phrase", phrase)
+  tab.click("Let the ferry pull")
+  wait(12s)
+}
+
+pub fn report_of(tab: BrowserTab) -> Text { text_at(tab, ".report p") }
 
 // The text of the one element that this selector matches.
 pub fn text_at(tab: BrowserTab, selector: Str) -> Text {

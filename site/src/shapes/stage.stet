@@ -3,6 +3,8 @@ import ./points { Point, point }
 
 pub const stage_height = 500.0
 
+const waterline = 424.0
+
 // Where a rope's ends are, and the box that its loops have to stay in.
 pub data Mooring { shore_end: Point, ferry_end: Point, top_left: Point, bottom_right: Point }
 
@@ -28,4 +30,19 @@ pub const narrow_stage = Stage {
     top_left: point(16.0, 20.0),
     bottom_right: point(544.0, 410.0),
   },
+}
+
+// As the ferry pulls, she backs a little way off.
+pub fn Mooring.strained(self) -> Mooring {
+  Mooring { ..self, ferry_end: @ferry_end.plus(point(26.0, 0.0)) }
+}
+
+// Where a rope goes when it lets go of the quay: off with the ferry, and down into the water.
+pub fn Stage.cast_adrift(self, chain: [Point]) -> List<Point> {
+  drift = 160.0 * @ferry_scale
+  List.filled_by(chain.size, i => {
+    along = F64(i) / F64(chain.size - 1)
+    afloat = waterline + 7.0 * (along * 16.0).sin()
+    point(chain[i].x + drift, afloat + (chain[i].y - afloat) * along.powi(5))
+  })
 }

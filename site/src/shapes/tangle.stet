@@ -27,7 +27,7 @@ fn Span.is_in_a_loop(self) -> Bool { @turn > 0.0 }
 pub fn point_of(place: Int) -> Int { (place + 1) * links_per_span }
 
 // The rope has room for `length` letters. `slack` is 1 if it lies easy, and less if it's pulled.
-pub data Rope { length: Size, letter_count: Size, loops: List<Loop>, slack: F64 }
+pub data Rope { length: Size, letter_count: Size = 0, loops: List<Loop> = [], slack: F64 = 1.0 }
 
 pub fn lay_out(rope: Rope, mooring: Mooring) -> List<Point> {
   spans = spans_for(rope, mooring)

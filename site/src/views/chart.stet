@@ -1,11 +1,12 @@
 // The same rope pulled straight, so that a person can see which loops interlock.
 import ../deck
+import ../pull
 import ../rules/loops { Loop }
 import ../screen
 import ../shapes/brackets { crossings_of, levels_of }
 import ./rope { capital }
 
-const chart_height = 150.0
+const chart_height = 156.0
 const rope_y = 128.0
 const bracket_foot = 110.0
 
@@ -44,10 +45,21 @@ pub view Chart() {
       </text>
     }
     for number, one in deck.loops key one.end {
-      <path class="bracket twine-{number}" d={@grid.bracket(one, @levels[number])} pathLength="1"/>
+      <path
+        class="bracket twine-{number}"
+        class.gone={not pull.remaining.has(one)}
+        d={@grid.bracket(one, @levels[number])}
+        pathLength="1"
+      />
     }
     for number, crossing in crossings_of(deck.loops) key number {
-      <circle class="crossing" cx={@grid.x(crossing.place)} cy={@grid.y(crossing.level)} r="4.5"/>
+      <circle
+        class="crossing"
+        class.counted={number < (pull.tally else 0)}
+        cx={@grid.x(crossing.place)}
+        cy={@grid.y(crossing.level)}
+        r="4.5"
+      />
     }
     for place in 0..deck.rope_length {
       <Tile place={place} x={@grid.x(place)} width={min(34.0, @grid.across - 3.0)}/>
@@ -58,7 +70,8 @@ pub view Chart() {
 view Tile(place: Int, x: F64, width: F64) {
   if deck.letters.get(place) is some(letter) {
     number = deck.loops.find_where(one => one.start == place or one.end == place)
-    <g class="tile twine-{number else -1}" class.paired={number is not none}>
+    is_paired = number is some(found) and pull.remaining.has(deck.loops[found])
+    <g class="tile twine-{number else -1}" class.paired={is_paired}>
       <rect x={x - width / 2.0} y={rope_y - 16.0} width={width} height="32" rx="8"/>
       <text x={x} y={rope_y + 7.0}>{capital(letter)}</text>
     </g>

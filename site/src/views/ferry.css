@@ -10,12 +10,19 @@
 .hawse { fill: #0d1622; stroke: #d9b45c; stroke-width: 3; }
 text { fill: #fffaf0; font: 600 14px var(--font-heading); letter-spacing: 4px; text-anchor: middle; }
 
+.halyard { stroke: #e9e2d2; stroke-width: 1.5; }
+.flag { fill: var(--twine); animation: unfurl 0.4s ease-out backwards; }
+
 .smoke {
   fill: #fff;
   opacity: 0;
   transform-box: fill-box;
   transform-origin: center;
   animation: rise 4.2s ease-out infinite;
+}
+
+@keyframes unfurl {
+  from { opacity: 0; translate: 0 -14px; }
 }
 
 @keyframes roll {

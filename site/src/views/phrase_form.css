@@ -10,6 +10,8 @@ form { display: grid; gap: 14px; }
 input { height: 46px; font-size: 1.1rem; font-weight: 700; letter-spacing: 0.05em; text-transform: uppercase; }
 input::placeholder { font-weight: 400; letter-spacing: 0; text-transform: none; }
 
+.primary { width: 100%; height: 46px; font-size: 1.05rem; font-weight: 600; }
+
 .locker { display: grid; grid-template-columns: repeat(auto-fill, minmax(100px, 1fr)); gap: 7px; }
 
 .locker button {
@@ -25,7 +27,7 @@ input::placeholder { font-weight: 400; letter-spacing: 0; text-transform: none; 
 }
 
 .locker button:enabled:hover { filter: brightness(1.04); }
-.locker button:disabled { box-shadow: none; }
+.locker button:disabled { border-style: dashed; background: none; box-shadow: none; opacity: 0.7; }
 
 .locker button[aria-pressed="true"] {
   border-color: var(--navy);

@@ -1,11 +1,12 @@
 // Where the deckhand types a phrase, or picks its words from the locker.
 import ../deck
+import ../pull
 import ../rules/phrases { Gear }
 
 pub view PhraseForm() {
   live mistake = mistake_made()
 
-  <form>
+  <form on.submit={start_pull()}>
     <div class="entry">
       <label for="phrase">"Your phrase"</label>
       <input
@@ -27,6 +28,9 @@ pub view PhraseForm() {
       </small>
     </div>
     if deck.berth is some(berth) { <Locker gear={berth.gear}/> }
+    <button class="primary" disabled={deck.problem is not none} aria-disabled={pull.is_under_way}>
+      "Let the ferry pull"
+    </button>
   </form>
 }
 
@@ -43,6 +47,12 @@ view Locker(gear: Gear) {
       </button>
     }
   </div>
+}
+
+// On a phone, the harbor may have been scrolled out of sight.
+fn start_pull() {
+  Window.scroll_into_view("harbor")
+  pull.begin()
 }
 
 fn clear() { deck.set_typed("") }

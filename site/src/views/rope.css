@@ -12,8 +12,16 @@ path { fill: none; }
   animation: pinch 0.45s ease-in;
 }
 
+.slipping { animation: slip 0.9s ease-in forwards; }
+
 .bead circle { fill: #fffaf0; stroke: #4a2f17; stroke-width: 1.5; }
 .bead text { fill: #22303f; font-size: 19px; font-weight: 700; text-anchor: middle; }
+
+@keyframes slip {
+  20%, 55% { stroke-width: 52; opacity: 1; }
+  38% { stroke-width: 40; }
+  to { stroke-width: 28; opacity: 0; }
+}
 
 @keyframes pinch {
   from { stroke-width: 3; opacity: 0.3; }

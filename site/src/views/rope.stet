@@ -1,20 +1,21 @@
 // The rope, its pinches and its letters, drawn along a chain of points.
 import ../deck
+import ../pull
 import ../rules/loops { Loop }
 import ../shapes/cord
 import ../shapes/points { Point }
-import ../shapes/tangle { bead_radius, point_of }
+import ../shapes/tangle { Rope, bead_radius, point_of }
 
-pub view RopeDrawing(chain: [Point], rope_length: Size) {
+pub view RopeDrawing(chain: [Point], rope: Rope, is_tied: Bool) {
   <g class="rope">
     // Drawing every other span first makes the rope weave over and under itself.
-    for span in 0..=rope_length by 2 { <Span chain={chain} span={span}/> }
-    for span in 1..=rope_length by 2 { <Span chain={chain} span={span}/> }
-    <Turns at={chain[0]}/>
+    for span in 0..=rope.length by 2 { <Span chain={chain} span={span}/> }
+    for span in 1..=rope.length by 2 { <Span chain={chain} span={span}/> }
+    if is_tied { <Turns at={chain[0]}/> }
     for number, one in deck.loops key one.end {
-      if one.end < rope_length { <Pinch chain={chain} one={one} number={number}/> }
+      if rope.loops.has(one) { <Pinch chain={chain} one={one} number={number}/> }
     }
-    for place in 0..rope_length {
+    for place in 0..rope.length {
       at = chain[point_of(place)]
       if deck.letters.get(place) is some(letter) {
         <g class="bead" transform="translate({at.written()})">
@@ -50,6 +51,7 @@ view Turns(at: Point) {
 view Pinch(chain: [Point], one: Loop, number: Int) {
   <path
     class="pinch twine-{number}"
+    class.slipping={pull.slipping == one}
     d="M{chain[point_of(one.start)].written()}L{chain[point_of(one.end)].written()}"
   />
 }

@@ -1,0 +1,63 @@
+// The ferry's pull: she takes the strain, the loose loops run out, and what remains is counted.
+import ./deck
+import ./rules/berth { Outcome }
+import ./rules/loops { Loop, grip }
+import ./rules/strain
+
+// The practice rope has no tide, and so no outcome.
+pub type Step =
+  | tying
+  | taking_strain
+  | running_out(gone: Size)
+  | counting(counted: Int)
+  | over(grip: Int, outcome: Outcome?)
+
+pub var step = Step.tying
+
+pub live is_under_way = @step is not :tying | :over(_, _)
+pub live outcome: Outcome? = if @step is :over(_, ending) { ending } else { none }
+
+live loose = strain.running_order(deck.loops)
+
+// The loop that's about to run out.
+pub live slipping: Loop? = if @step is :running_out(gone) { @loose.get(gone) } else { none }
+
+// The loops that haven't run out.
+pub live remaining: List<Loop> = match @step {
+  :tying | :taking_strain => deck.loops
+  :running_out(gone) => deck.loops.filter(one => not @loose[..gone].has(one))
+  :counting(_) | :over(_, _) => strain.remainder(deck.loops)
+}
+
+// How much grip has been counted so far.
+pub live tally: Int? = match @step {
+  :counting(counted) | :over(counted, _) => counted
+  else => none
+}
+
+pub action begin() {
+  skip if running
+
+  if deck.problem is not none { return }
+  trial = deck.berth?.try_phrase(deck.words)
+  total = trial?.grip else grip(deck.loops)
+  @step = :taking_strain
+  await sleep(800ms)
+  for gone in 0..@loose.size {
+    @step = :running_out(gone)
+    await sleep(900ms)
+  }
+
+  for counted in 0..=total {
+    @step = :counting(counted)
+    await sleep(min(300ms, 1800ms / (total + 1)))
+  }
+
+  @step = :over(total, trial?.outcome)
+}
+
+// A pull is only about the phrase that it began with, so any change to the rope has to call this.
+pub fn call_off() {
+  begin.stop()
+  @step = :tying
+}

@@ -1,0 +1,80 @@
+import test_tabs { css, wait }
+
+import ./helpers { open_practice, open_today, report_of, text_at, try_out }
+
+with test_tabs
+
+// Today's dawn tide demands a grip of 4, and the bosun gets 6.
+test "the verdict and the gauge give the phrase's grip" {
+  (phrase, grip, verdict) = each(
+    // No letter is repeated.
+    ("old", 0, "Adrift! A grip of 0 is 4 short of the tide."),
+    // B, I and T all grip each other.
+    ("bait bitter", 3, "Adrift! A grip of 3 is 1 short of the tide."),
+    // H, E and T all grip each other, and S grips T.
+    ("honest sheet", 4, "Made fast! A grip of 4 holds. The bosun can get 6."),
+    // H, O, S and T all grip each other.
+    ("honest hoist", 6, "A perfect hitch! A grip of 6 holds, and matches the bosun."),
+  )
+
+  tab = open_today()
+  expect text_at(tab, ".gauge small") == "Grip ? · Tide 4 · Bosun 6"
+  try_out(tab, phrase)
+  expect report_of(tab) == verdict
+  expect text_at(tab, ".gauge small") == "Grip {grip} · Tide 4 · Bosun 6"
+  expect tab.count(css(".pips span")) == 6 and tab.count(css(".pips .extra")) == 2
+  expect tab.count(css(".pips .lit")) == grip and tab.count(css(".crossing.counted")) == grip
+  expect tab.count(css(".bunting")) == Int(grip >= 4)
+  expect (tab.count(css(".turn")) > 0) == (grip >= 4)
+}
+
+test "loose loops run out one by one, from the ferry's end, and the rest stay" {
+  tab = open_practice()
+  tab.type("Your phrase", "noon murmur ee")
+  expect report_of(tab) == "6 loops on the rope."
+  tab.press("enter")
+  expect report_of(tab) == "The ferry takes the strain…"
+  wait(1s)
+  for gone, letter in ["E", "N", "O"] {
+    expect report_of(tab) == "The {letter} loop grips nothing, and runs out."
+    expect tab.count(css(".pinch")) == 6 - gone and tab.count(css(".bracket.gone")) == gone
+    expect tab.count(css(".pinch.slipping")) == 1
+    wait(900ms)
+  }
+
+  expect report_of(tab) == "3 loops bite down…"
+  wait(2s)
+  expect report_of(tab) == "A grip of 3. 3 loops held."
+  expect tab.texts(css(".tile.paired")).join("") == "MURMUR" and tab.count(css(".pinch")) == 3
+}
+
+test "a phrase that may not be tied can't be pulled" {
+  tab = open_today()
+  tab.type("Your phrase", each(" ", "hoist hoist", "hoist hones", "hoist honest old"))
+  expect tab.is_disabled("Let the ferry pull")
+  before = report_of(tab)
+  tab.press("enter")
+  wait(1s)
+  expect report_of(tab) == before
+}
+
+test "changing the phrase or the sailing calls a pull off, at any point" {
+  tab = open_today()
+  tab.set_frame_rate(4)
+  tab.type("Your phrase", "hoist sheet")
+  tab.press("enter")
+  wait(each(100ms, 1s, 2s, 5s))
+  tab.click(each("sheet", "Clear", "Night"))
+  wait(10s)
+  expect report_of(tab) == "No loops yet. It takes two of a letter to make one."
+  expect tab.count(css(".pips .lit")) == 0 and tab.count(css(".turn")) == 2
+}
+
+test "pressing Enter again doesn't start the pull over" {
+  tab = open_today()
+  tab.type("Your phrase", "hoist sheet")
+  tab.press("enter")
+  wait(1s)
+  tab.press("enter")
+  expect report_of(tab) == "The E loop grips nothing, and runs out."
+}

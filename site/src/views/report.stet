@@ -1,0 +1,75 @@
+// A running commentary on the pull, and a gauge of the grip against the tide.
+import ../deck
+import ../pull
+import ../rules/berth { Berth, Outcome }
+import ./rope { capital }
+
+pub view Report() {
+  <div class="report">
+    <p role="status">
+      if pull.step is :over(grip, outcome) {
+        <strong>{headline(outcome, grip)}</strong>
+        " {verdict(grip)}"
+      } else {
+        {commentary()}
+      }
+    </p>
+    if deck.berth is some(berth) { <Gauge berth={berth}/> }
+  </div>
+}
+
+// There's a pip for each grip of the bosun's phrase. Those that the tide demands come first.
+view Gauge(berth: Berth) {
+  <div class="gauge">
+    <div class="pips" aria-hidden="true">
+      for pip in 1..=berth.best_grip {
+        <span class.extra={pip > berth.demand} class.lit={pip <= (pull.tally else 0)}></span>
+      }
+    </div>
+    <small>
+      "Grip "
+      <b>
+        if pull.tally is some(counted) { "{counted}" } else { "?" }
+      </b>
+      " · Tide " <b>"{berth.demand}"</b>
+      " · Bosun " <b>"{berth.best_grip}"</b>
+    </small>
+  </div>
+}
+
+fn commentary() -> Text {
+  if pull.slipping is some(one) {
+    return "The {capital(deck.letters[one.start])} loop grips nothing, and runs out."
+  }
+
+  match pull.step {
+    :taking_strain => "The ferry takes the strain…"
+    :counting(_) if pull.remaining.is_empty() => "There isn’t a loop left…"
+    :counting(_) => "{pull.remaining.size} loops bite down…"
+    _ if deck.loops.is_empty() => "No loops yet. It takes two of a letter to make one."
+    else => "{deck.loops.size.with_noun("loop", "loops")} on the rope."
+  }
+}
+
+fn headline(outcome: Outcome?, grip: Int) -> Text {
+  match outcome {
+    some(:adrift) => "Adrift!"
+    some(:moored) => "Made fast!"
+    some(:perfect) => "A perfect hitch!"
+    none => "A grip of {grip}."
+  }
+}
+
+fn verdict(grip: Int) -> Text {
+  berth = deck.berth else {
+    return if grip == 0 { "No two loops interlock." } else { "{pull.remaining.size} loops held." }
+  }
+
+  if grip < berth.demand {
+    "A grip of {grip} is {berth.demand - grip} short of the tide."
+  } else if grip < berth.best_grip {
+    "A grip of {grip} holds. The bosun can get {berth.best_grip}."
+  } else {
+    "A grip of {grip} holds, and matches the bosun."
+  }
+}

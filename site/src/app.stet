@@ -6,6 +6,7 @@ import ./views/chart { Chart }
 import ./views/harbor { Harbor }
 import ./views/orders { Orders }
 import ./views/phrase_form { PhraseForm }
+import ./views/tries { Tries }
 
 table Section | title: Str {
   tides       | "Today’s tide"
@@ -19,7 +20,7 @@ live section: Section = match deck.job {
 
 fn open(chosen: Section) {
   deck.take_up(match chosen {
-    :tides => :sailing(today.date, :dawn)
+    :tides => deck.first_sailing_on(today.date)
     :practice => :practice
   })
 }
@@ -50,6 +51,7 @@ view Page() {
         <div class="controls">
           <Orders/>
           <PhraseForm/>
+          if deck.berth is some(berth) { <Tries berth={berth}/> }
         </div>
       </tabs.Panel>
     </main>

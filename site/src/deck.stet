@@ -1,28 +1,23 @@
 // Which job the deckhand is on, what they've typed, and what that puts on the rope.
 import time { Date }
 
+import ./log
 import ./pull
 import ./rules/berth { Berth }
+import ./rules/jobs { Job }
 import ./rules/loops { pair_off }
 import ./rules/phrases { Problem }
-import ./rules/timetable { Sailing, berth_for }
+import ./rules/timetable { Sailing }
 import ./today
 
 pub const practice_length = 20
 
-// The practice rope takes any letters, and has no tide to hold against.
-pub type Job = sailing(day: Date, sailing: Sailing) | practice
-
-pub var job: Job = :sailing(today.date, :dawn)
+pub var job = first_sailing_on(today.date)
 
 // Each job keeps its own phrase, so that nothing is lost by looking at another.
 var drafts = Map<Job, Text>()
 
-pub live berth: Berth? = match @job {
-  :sailing(day, sailing) => berth_for(day, sailing)
-  :practice => none
-}
-
+pub live berth: Berth? = @job.berth()
 pub live rope_length: Size = @berth?.gear.rope_length else practice_length
 pub live typed: Text = @drafts.get(@job) else ""
 pub live words = phrases.words_in(@typed)
@@ -34,7 +29,14 @@ pub live problem: Problem? = match @berth {
   none => phrases.practice_problem(@words, practice_length)
 }
 
+// The day's first sailing that hasn't been moored, or its last if they all have.
+pub fn first_sailing_on(day: Date) -> Job {
+  waiting = Sailing.all.first_where(sailing => not log.entry_for(:sailing(day, sailing)).has_held())
+  :sailing(day, waiting else :night)
+}
+
 pub fn take_up(next: Job) {
+  if next == @job { return }
   pull.call_off()
   @job = next
 }

@@ -1,5 +1,6 @@
 // The ferry's pull: she takes the strain, the loose loops run out, and what remains is counted.
 import ./deck
+import ./log
 import ./rules/berth { Outcome }
 import ./rules/loops { Loop, grip }
 import ./rules/strain
@@ -54,6 +55,7 @@ pub action begin() {
   }
 
   @step = :over(total, trial?.outcome)
+  if trial is some(finished) { log.record(deck.job, finished) }
 }
 
 // A pull is only about the phrase that it began with, so any change to the rope has to call this.

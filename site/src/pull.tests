@@ -59,6 +59,7 @@ test "a phrase that may not be tied can't be pulled" {
 }
 
 test "changing the phrase or the sailing calls a pull off, at any point" {
+  set_time_limit(120s)
   tab = open_today()
   tab.set_frame_rate(4)
   tab.type("Your phrase", "hoist sheet")

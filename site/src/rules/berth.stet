@@ -1,4 +1,6 @@
 // A berth is one puzzle: some gear, and a tide to hold against.
+import json { Json }
+
 import ./bosun
 import ./loops { alternating_pairs, pair_off }
 import ./phrases { Gear, grip_of, letters_of }
@@ -21,8 +23,10 @@ pub type Berth {
 
 // A perfect mooring has as much grip as the known phrase.
 pub type Outcome = adrift | moored | perfect
+Outcome is Json
 
 pub data Trial { words: List<Text>, grip: Int, outcome: Outcome }
+Trial is Json
 
 // There's no berth if the bosun can't get any grip from this gear.
 pub fn Berth.for_gear(gear: Gear, strength: Strength) -> Berth? {

@@ -3,8 +3,10 @@ import locale
 import time { Date }
 
 import ../deck
+import ../log
 import ../rules/moon
 import ../rules/timetable { Sailing }
+import ./medal { Medal }
 
 pub view Orders() {
   <section class="orders">
@@ -29,6 +31,7 @@ view SailingOrders(day: Date, chosen: Sailing) {
     for sailing in Sailing.all {
       <button aria-pressed={sailing == chosen} on.click={deck.take_up(:sailing(day, sailing))}>
         {sailing.title}
+        <Medal outcome={log.entry_for(:sailing(day, sailing)).standing()}/>
       </button>
     }
   </div>

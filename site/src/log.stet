@@ -1,0 +1,20 @@
+// The player's logbook, which is the same in all of their tabs.
+import storage
+
+import ./rules/berth { Trial }
+import ./rules/jobs { Job }
+import ./rules/logbook { Entry, Logbook }
+
+live saved = storage.slot("logbook", Logbook {})
+
+pub fn entry_for(job: Job) -> Entry { @saved.value.entry(job.log_name()) }
+
+pub fn record(job: Job, trial: Trial) {
+  name = job.log_name()
+  @saved.change(book => book.record(name, trial))
+}
+
+pub fn note_hints(job: Job, hints: u8) {
+  name = job.log_name()
+  @saved.change(book => book.note_hints(name, hints))
+}

@@ -1,0 +1,15 @@
+const weak = Trial { words: ["old"], grip: 0, outcome: :adrift }
+const strong = Trial { words: ["honest", "sheet"], grip: 4, outcome: :moored }
+
+test "a berth's standing is its best try, and a repeat isn't another try" {
+  var book = Logbook {}
+  expect book.entry("dawn").standing() is none
+  book.record("dawn", weak)
+  expect book.entry("dawn").standing() == :adrift and not book.entry("dawn").has_held()
+  book.record("dawn", strong)
+  book.record("dawn", weak)
+  book.record("noon", weak)
+  expect book.entry("dawn").trials == [weak, strong]
+  expect book.entry("dawn").has_held() and book.entry("dawn").best_trial() == strong
+  expect book.entry("noon").trials == [weak]
+}

@@ -1,0 +1,66 @@
+// What has been tried at this berth, the way on from it, and the bosun's help.
+import icons { Icon }
+
+import ../deck
+import ../log
+import ../rules/berth { Berth, Trial }
+import ../rules/jobs { Job }
+import ./medal { Medal }
+
+pub view Tries(berth: Berth) {
+  live entry = log.entry_for(deck.job)
+  live hints = min(Int(@entry.hints), berth.known.size)
+
+  <section class="tries">
+    <div class="actions">
+      if @hints < berth.known.size and @entry.standing() != :perfect {
+        <button on.click={log.note_hints(deck.job, u8(@hints + 1))}>
+          if @hints == 0 { "Ask the bosun" } else { "Ask for another word" }
+        </button>
+      }
+      if @entry.has_held() and deck.job.next() is some(next) {
+        <button class="onward" on.click={deck.take_up(next)}>
+          {invitation(next)}
+          <Icon name={icons.arrow_right}/>
+        </button>
+      }
+    </div>
+    <p class="hint" aria-live="polite">
+      if @hints > 0 {
+        if @hints < berth.known.size {
+          "The bosun would begin with "
+        } else {
+          "The bosun would tie "
+        }
+        <b>{berth.known[..@hints].join(" ").upper_ascii()}</b>
+        "."
+      }
+    </p>
+    if not @entry.trials.is_empty() {
+      <ol aria-label="Your tries, latest first">
+        for number, trial in @entry.trials.reversed() key @entry.trials.size - number {
+          <Try trial={trial}/>
+        }
+      </ol>
+    }
+  </section>
+}
+
+view Try(trial: Trial) {
+  phrase = trial.words.join(" ").upper_ascii()
+
+  <li>
+    <button class="link" aria-label="Tie {phrase} again" on.click={deck.set_words(trial.words)}>
+      {phrase}
+    </button>
+    <Medal outcome={trial.outcome}/>
+    <span class="grip">"grip {trial.grip}"</span>
+  </li>
+}
+
+fn invitation(next: Job) -> Text {
+  match next {
+    :sailing(_, sailing) => "On to {sailing.name}"
+    :practice => "On to practice"
+  }
+}

@@ -1,0 +1,77 @@
+import test_tabs { BrowserTab, css, wait }
+
+import ../helpers { open_today, text_at, try_out }
+
+with test_tabs
+
+fn tries_in(tab: BrowserTab) -> List<Text> {
+  grips = tab.texts(css(".tries .grip"))
+  phrases = tab.texts(css(".tries li button"))
+  List.filled_by(grips.size, i => "{phrases[i]}, {grips[i]}")
+}
+
+test "each different phrase is logged once, and can be tied again" {
+  tab = open_today()
+  try_out(tab, "bait bitter")
+  expect not tab.is_visible("On to noon")
+  try_out(tab, "honest sheet")
+  try_out(tab, "Bait, bitter!")
+  expect tries_in(tab) == ["HONEST SHEET, grip 4", "BAIT BITTER, grip 3"]
+  expect tab.attribute(css(".segmented .medal"), "aria-label") == "moored"
+  tab.click("Tie HONEST SHEET again")
+  expect tab.texts(css(".bead")).join("") == "HONESTSHEET"
+  tab.click("On to noon")
+  expect tab.count(css(".spare")) == 15 and tries_in(tab) == []
+}
+
+test "a pull that's called off isn't logged, here or at the next berth" {
+  tab = open_today()
+  tab.type("Your phrase", "hoist honest")
+  tab.press("enter")
+  wait(1s)
+  tab.click("Noon")
+  wait(10s)
+  expect tries_in(tab) == []
+  tab.click("Dawn")
+  expect tries_in(tab) == []
+}
+
+test "after a reload, the page opens at the first sailing that's still to moor" {
+  tab = open_today()
+  try_out(tab, "hoist honest")
+  tab.reload()
+  expect text_at(tab, ".segmented [aria-pressed=true]") == "Noon"
+  expect tab.attribute(css(".segmented .medal"), "aria-label") == "perfect"
+}
+
+test "two tabs that pull at once both get into the log" {
+  first = open_today()
+  second = open_today()
+  first.type("Your phrase", "old")
+  first.press("enter")
+  try_out(second, "bait bitter")
+  expect tries_in(first) == ["BAIT BITTER, grip 3", "OLD, grip 0"]
+  expect tries_in(second) == tries_in(first)
+}
+
+test "a logbook that can't be read doesn't stop the game" {
+  tab = open_today()
+  tab.store(:local, "logbook", `{"entries": 7`)
+  tab.reload()
+  tab.click("Today’s tide")
+  try_out(tab, "old")
+  expect tries_in(tab) == ["OLD, grip 0"]
+}
+
+test "the bosun gives a phrase away a word at a time, and it's perfect" {
+  tab = open_today()
+  tab.click("Ask the bosun")
+  expect text_at(tab, ".tries .hint") == "The bosun would begin with HOIST."
+  tab.click("Ask for another word")
+  expect text_at(tab, ".tries .hint") == "The bosun would tie HOIST HONEST."
+  expect not tab.is_visible("Ask for another word")
+  try_out(tab, "hoist honest")
+  expect tries_in(tab) == ["HOIST HONEST, grip 6"] and tab.count(css(".tries .perfect")) == 1
+  tab.click("Night")
+  expect not tab.has_text(css(".tries"), "The bosun would")
+}

@@ -9,17 +9,20 @@ import ./views/phrase_form { PhraseForm }
 import ./views/tries { Tries }
 
 table Section | title: Str {
+  lessons     | "Lessons"
   tides       | "Today’s tide"
   practice    | "Practice"
 }
 
 live section: Section = match deck.job {
+  :lesson(_) => :lessons
   :sailing(_, _) => :tides
   :practice => :practice
 }
 
 fn open(chosen: Section) {
   deck.take_up(match chosen {
+    :lessons => :lesson(deck.lesson_to_do() else :interlock)
     :tides => deck.first_sailing_on(today.date)
     :practice => :practice
   })

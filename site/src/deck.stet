@@ -5,6 +5,7 @@ import ./log
 import ./pull
 import ./rules/berth { Berth }
 import ./rules/jobs { Job }
+import ./rules/lessons { Lesson }
 import ./rules/loops { pair_off }
 import ./rules/phrases { Problem }
 import ./rules/timetable { Sailing }
@@ -12,14 +13,14 @@ import ./today
 
 pub const practice_length = 20
 
-pub var job = first_sailing_on(today.date)
+pub var job = first_job()
 
 // Each job keeps its own phrase, so that nothing is lost by looking at another.
 var drafts = Map<Job, Text>()
 
 pub live berth: Berth? = @job.berth()
 pub live rope_length: Size = @berth?.gear.rope_length else practice_length
-pub live typed: Text = @drafts.get(@job) else ""
+pub live typed: Text = @drafts.get(@job) else @job.opening()
 pub live words = phrases.words_in(@typed)
 pub live letters = phrases.letters_that_fit(@words, @rope_length)
 pub live loops = pair_off(@letters)
@@ -27,6 +28,16 @@ pub live loops = pair_off(@letters)
 pub live problem: Problem? = match @berth {
   some(berth) => berth.gear.problem_with(@words)
   none => phrases.practice_problem(@words, practice_length)
+}
+
+// A newcomer starts with the lessons, and anyone else with today's tide.
+fn first_job() -> Job {
+  if log.is_apprentice() and lesson_to_do() is some(lesson) { return :lesson(lesson) }
+  first_sailing_on(today.date)
+}
+
+pub fn lesson_to_do() -> Lesson? {
+  Lesson.all.first_where(lesson => not log.entry_for(:lesson(lesson)).has_held())
 }
 
 // The day's first sailing that hasn't been moored, or its last if they all have.

@@ -3,11 +3,17 @@ import storage
 
 import ./rules/berth { Trial }
 import ./rules/jobs { Job }
+import ./rules/lessons { Lesson }
 import ./rules/logbook { Entry, Logbook }
 
 live saved = storage.slot("logbook", Logbook {})
 
 pub fn entry_for(job: Job) -> Entry { @saved.value.entry(job.log_name()) }
+
+// Whether the player has done nothing yet but lessons.
+pub fn is_apprentice() -> Bool {
+  @saved.value.entries.all((name, _) => Lesson.all.any(it => Job.lesson(it).log_name() == name))
+}
 
 pub fn record(job: Job, trial: Trial) {
   name = job.log_name()

@@ -4,6 +4,8 @@ import time { Date }
 
 import ../deck
 import ../log
+import ../rules/jobs { Job }
+import ../rules/lessons { Lesson, teaching }
 import ../rules/moon
 import ../rules/timetable { Sailing }
 import ./medal { Medal }
@@ -11,7 +13,8 @@ import ./medal { Medal }
 pub view Orders() {
   <section class="orders">
     match deck.job {
-      :sailing(day, sailing) => <SailingOrders day={day} chosen={sailing}/>
+      :lesson(lesson) => <LessonOrders chosen={lesson}/>
+      :sailing(day, _) => <SailingOrders day={day}/>
       :practice => {
         <h2>"The practice rope"</h2>
         <p>
@@ -19,26 +22,40 @@ pub view Orders() {
         </p>
       }
     }
+    if deck.berth is some(berth) {
+      <p class="demand">
+        "This tide demands a grip of " <strong>"{berth.demand}"</strong> " from "
+        <strong>"{berth.gear.rope_length} letters"</strong> " of rope."
+      </p>
+    }
   </section>
 }
 
-view SailingOrders(day: Date, chosen: Sailing) {
+view LessonOrders(chosen: Lesson) {
+  <h2>{chosen.title}</h2>
+  <div class="segmented" role="group" aria-label="Lessons">
+    for lesson in Lesson.all {
+      <JobButton job={:lesson(lesson)} label="{Int(lesson) + 1}"/>
+    }
+  </div>
+  <p>{teaching(chosen)}</p>
+}
+
+view SailingOrders(day: Date) {
   <hgroup>
     <h2>{moon.tide_on(day).title}</h2>
     <p>{locale.date(day, :full)}</p>
   </hgroup>
   <div class="segmented" role="group" aria-label="Sailings">
     for sailing in Sailing.all {
-      <button aria-pressed={sailing == chosen} on.click={deck.take_up(:sailing(day, sailing))}>
-        {sailing.title}
-        <Medal outcome={log.entry_for(:sailing(day, sailing)).standing()}/>
-      </button>
+      <JobButton job={:sailing(day, sailing)} label={sailing.title}/>
     }
   </div>
-  if deck.berth is some(berth) {
-    <p class="demand">
-      "This tide demands a grip of " <strong>"{berth.demand}"</strong> " from "
-      <strong>"{berth.gear.rope_length} letters"</strong> " of rope."
-    </p>
-  }
+}
+
+view JobButton(job: Job, label: Str) {
+  <button aria-pressed={job == deck.job} on.click={deck.take_up(job)}>
+    {label}
+    <Medal outcome={log.entry_for(job).standing()}/>
+  </button>
 }

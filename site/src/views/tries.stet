@@ -5,6 +5,7 @@ import ../deck
 import ../log
 import ../rules/berth { Berth, Trial }
 import ../rules/jobs { Job }
+import ../today
 import ./medal { Medal }
 
 pub view Tries(berth: Berth) {
@@ -18,7 +19,7 @@ pub view Tries(berth: Berth) {
           if @hints == 0 { "Ask the bosun" } else { "Ask for another word" }
         </button>
       }
-      if @entry.has_held() and deck.job.next() is some(next) {
+      if @entry.has_held() and deck.job.next(today.date) is some(next) {
         <button class="onward" on.click={deck.take_up(next)}>
           {invitation(next)}
           <Icon name={icons.arrow_right}/>
@@ -60,6 +61,8 @@ view Try(trial: Trial) {
 
 fn invitation(next: Job) -> Text {
   match next {
+    :lesson(_) => "Next lesson"
+    :sailing(_, :dawn) => "On to today’s tide"
     :sailing(_, sailing) => "On to {sailing.name}"
     :practice => "On to practice"
   }

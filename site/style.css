@@ -40,6 +40,10 @@ h1 { font-size: 1.75rem; }
 @media (max-width: 899px) {
   .page { padding: 10px 12px 24px; }
   .quayside { grid-template-columns: minmax(0, 1fr); gap: 14px; }
+
+  /* The orders go above the picture, so that the locker is next to the rope. */
+  .controls { display: contents; }
+  .controls > .orders { order: -1; }
 }
 
 /* Each loop is pinched with its own color of twine. A rope has room for ten loops. */

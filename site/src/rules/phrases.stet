@@ -65,13 +65,16 @@ pub fn practice_problem(words: [Text], rope_length: Size) -> Problem? {
   if letters.size > rope_length { :too_long(letters.size - rope_length) } else { none }
 }
 
-// The phrase with a word from the locker added to its end, or taken out if it's already there. Any
-// half-typed or unknown words are dropped.
+// The phrase with a word from the locker added to its end, or taken out if it's already there. To
+// make room, words come off the end. Any half-typed or unknown words are dropped.
 pub fn Gear.toggled(self, words: [Text], word: Str) -> List<Text> {
-  others = words.filter(other => other != word and @locker.has(other))
-  if words.has(word) { others } else { others + [Text(word)] }
+  var others = words.filter(other => other != word and @locker.has(other))
+  if words.has(word) { return others }
+  while not others.is_empty() and not @has_room(others, word) { _ = others.pop() }
+
+  others + [Text(word)]
 }
 
-pub fn Gear.can_toggle(self, words: [Text], word: Str) -> Bool {
-  words.has(word) or letters_of(@toggled(words, word)).size <= @rope_length
+pub fn Gear.has_room(self, words: [Text], word: Str) -> Bool {
+  letters_of(words.filter(other => @locker.has(other))).size + word.size <= @rope_length
 }

@@ -22,11 +22,11 @@ expect problem("portstorm") == :not_in_locker("portstorm")
 expect problem("sea SEA") == :used_twice("sea")
 expect problem("port storm sea") == :too_long(3)
 
-test "a word is toggled onto the end of a phrase, if there's room, and out of any part of it" {
+test "a word is toggled onto the end of a phrase, and out of any part of it" {
   gear = Gear { locker: ["port", "storm", "sea"], rope_length: 8 }
   expect gear.toggled(["sea", "sto"], "storm") == ["sea", "storm"]
   expect gear.toggled(["sea", "port", "sea"], "sea") == ["port"]
-  expect gear.can_toggle(["sea", "sto"], "storm")
-  expect not gear.can_toggle(["port"], "storm")
-  expect gear.can_toggle(["port", "storm", "sea"], "sea")
+  expect gear.toggled(["sea", "port"], "storm") == ["sea", "storm"]
+  expect gear.toggled(["port", "sea"], "storm") == ["storm"]
+  expect gear.has_room(["sea", "sto"], "storm") and not gear.has_room(["port"], "storm")
 }

@@ -143,7 +143,7 @@ fn swell(edit chain: List<Point>, spans: [Span]) {
       if not spans[start + 1].is_in_a_loop() or not spans[end].is_in_a_loop() { continue }
       (a, b) = (point_of(start), point_of(end))
       distance = chain[a].distance_to(chain[b])
-      hold_at(edit chain, a, b, distance + 2.2 * spans[end].link / (distance + bead_radius), 1.0)
+      hold_at(edit chain, a, b, distance + 4.0 * spans[end].link / (distance + bead_radius), 1.0)
     }
   }
 }

@@ -15,7 +15,7 @@ data Grid { left: F64, across: F64, up: F64 }
 
 fn Grid.fitting(width: F64, rope_length: Size, level_count: Int) -> Grid {
   across = min(52.0, (width - 16.0) / F64(rope_length))
-  up = min(24.0, 100.0 / F64(level_count))
+  up = min(32.0, 100.0 / F64(level_count))
   Grid { left: (width - across * F64(rope_length - 1)) / 2.0, across, up }
 }
 

@@ -1,4 +1,5 @@
 .orders { display: grid; gap: 12px; }
+h2, p, hgroup { margin: 0; }
 h2 { font-size: 1.4rem; }
 .segmented { display: flex; width: 100%; }
 .segmented button { flex: 1; }

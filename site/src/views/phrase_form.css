@@ -12,7 +12,7 @@ input::placeholder { font-weight: 400; letter-spacing: 0; text-transform: none; 
 
 .primary { width: 100%; height: 46px; font-size: 1.05rem; font-weight: 600; }
 
-.locker { display: grid; grid-template-columns: repeat(auto-fill, minmax(100px, 1fr)); gap: 7px; }
+.locker { display: grid; grid-template-columns: repeat(auto-fill, minmax(84px, 1fr)); gap: 7px 4px; }
 
 .locker button {
   height: 40px;
@@ -22,12 +22,15 @@ input::placeholder { font-weight: 400; letter-spacing: 0; text-transform: none; 
   box-shadow: 0 2px 0 #b98f55;
   color: light-dark(#3d2a14, #f8e7c4);
   font-weight: 700;
-  letter-spacing: 0.06em;
+  font-size: 0.92rem;
+  letter-spacing: 0.04em;
   text-transform: uppercase;
 }
 
-.locker button:enabled:hover { filter: brightness(1.04); }
-.locker button:disabled { border-style: dashed; background: none; box-shadow: none; opacity: 0.7; }
+.locker button:hover { filter: brightness(1.04); }
+
+/* There's no room for this word, so picking it takes another off. */
+.locker .crowded { border-style: dashed; background: none; box-shadow: none; font-weight: 500; }
 
 .locker button[aria-pressed="true"] {
   border-color: var(--navy);

@@ -40,7 +40,7 @@ view Locker(gear: Gear) {
       <button
         type="button"
         aria-pressed={deck.words.has(word)}
-        disabled={not gear.can_toggle(deck.words, word)}
+        class.crowded={not deck.words.has(word) and not gear.has_room(deck.words, word)}
         on.click={deck.toggle(word)}
       >
         {word}

@@ -4,7 +4,7 @@ import ../helpers { open_practice, open_today, text_at }
 
 with test_tabs
 
-test "words are picked from the locker and put back, and those that won't fit can't be picked" {
+test "words are picked from the locker and put back, and one that won't fit replaces the last" {
   tab = open_today()
   expect tab.texts(css(".locker button")).join(" ").lower_ascii()
     == "bait bitter green hoist honest moon old sheet"
@@ -13,12 +13,14 @@ test "words are picked from the locker and put back, and those that won't fit ca
   tab.click("bait")
   expect tab.value("Your phrase") == "moon bait "
     and text_at(tab, "#advice") == "Room for 3 letters."
-  expect tab.is_enabled("old") and tab.is_disabled("green")
+  expect tab.texts(css(".crowded")).join(" ").lower_ascii() == "bitter green hoist honest sheet"
   tab.click("old")
   expect text_at(tab, "#advice") == "The rope is full."
   tab.click("moon")
   expect tab.texts(css(".bead")).join("") == "BAITOLD"
   expect tab.count(css(".locker [aria-pressed=true]")) == 2
+  tab.click("green")
+  expect tab.value("Your phrase") == "bait green "
   tab.click("Clear")
   expect tab.value("Your phrase") == "" and tab.count(css(".bead")) == 0
 }

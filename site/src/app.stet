@@ -7,6 +7,7 @@ import ./views/harbor { Harbor }
 import ./views/orders { Orders }
 import ./views/phrase_form { PhraseForm }
 import ./views/tries { Tries }
+import ./views/word_order { WordOrder }
 
 table Section | title: Str {
   lessons     | "Lessons"
@@ -50,6 +51,7 @@ view Page() {
         <div class="picture">
           <Harbor/>
           <Chart/>
+          <WordOrder/>
         </div>
         <div class="controls">
           <Orders/>

@@ -12,7 +12,7 @@ input::placeholder { font-weight: 400; letter-spacing: 0; text-transform: none; 
 
 .primary { width: 100%; height: 46px; font-size: 1.05rem; font-weight: 600; }
 
-.locker { display: grid; grid-template-columns: repeat(auto-fill, minmax(84px, 1fr)); gap: 7px 4px; }
+.locker { display: grid; grid-template-columns: repeat(auto-fill, minmax(94px, 1fr)); gap: 7px 6px; }
 
 .locker button {
   height: 40px;

@@ -9,7 +9,7 @@
   --navy: light-dark(#1c3049, #3f6592);
 }
 
-html, body { background: light-dark(#f7f0e1, #14181f); }
+html, body { background: light-dark(#f7f0e1, #100f0d); }
 
 /* The page is no wider than lets the whole picture and its chart fit in the window's height. */
 .page { max-width: clamp(1040px, 142vh + 130px, 1560px); margin: auto; padding: 14px 24px 24px; }

@@ -1,4 +1,5 @@
 // What the deckhand has been asked to do, and the way to the other jobs of the same kind.
+import icons { Icon }
 import locale
 import time { Date }
 
@@ -8,7 +9,9 @@ import ../rules/jobs { Job }
 import ../rules/lessons { Lesson, teaching }
 import ../rules/moon
 import ../rules/timetable { Sailing }
+import ../today
 import ./medal { Medal }
+import ./tide_table { TideTable }
 
 pub view Orders() {
   <section class="orders">
@@ -42,10 +45,26 @@ view LessonOrders(chosen: Lesson) {
 }
 
 view SailingOrders(day: Date) {
-  <hgroup>
-    <h2>{moon.tide_on(day).title}</h2>
-    <p>{locale.date(day, :full)}</p>
-  </hgroup>
+  var shows_table = false
+
+  <div class="heading">
+    <hgroup>
+      <h2>{moon.tide_on(day).title}</h2>
+      <p>{locale.date(day, :full)}</p>
+    </hgroup>
+    <button class="small" on.click={@shows_table = true}>
+      <Icon name={icons.calendar}/>"Tide table"
+    </button>
+  </div>
+  if @shows_table { <TideTable on.close={@shows_table = false}/> }
+  if day != today.date {
+    <p>
+      "This isn’t today’s tide. "
+      <button class="link" on.click={deck.take_up(deck.first_sailing_on(today.date))}>
+        "Go to today"
+      </button>
+    </p>
+  }
   <div class="segmented" role="group" aria-label="Sailings">
     for sailing in Sailing.all {
       <JobButton job={:sailing(day, sailing)} label={sailing.title}/>

@@ -1,0 +1,41 @@
+import test_tabs { css, wait }
+
+import ../helpers { open_today, try_out }
+
+with test_tabs
+
+test "the table has four weeks up to today, with what was moored" {
+  tab = open_today()
+  try_out(tab, "honest sheet")
+  tab.click("Noon")
+  try_out(tab, "rise")
+  tab.click("Tide table")
+  days = tab.texts(css(".day b"))
+  expect days.size == 28 and days[0] == "2" and days[26] == "28" and days[27] == "1"
+  expect tab.texts(css(".days small")).join(" ") == "Tue Wed Thu Fri Sat Sun Mon"
+  expect tab.is_focused("Mar 1, 2027: Neap tide, 1 of 3 moored")
+  expect tab.count(css(".day .medal")) == 1
+  tab.press("escape")
+  expect tab.count(css(".day")) == 0
+}
+
+// There's an eclipse of the sun on February 6, 2027, so the moon is new.
+test "an earlier day can be played, and there's a way back to today" {
+  tab = open_today()
+  expect not tab.is_visible("Go to today")
+  tab.click("Tide table")
+  tab.click("Feb 6, 2027: Spring tide, 0 of 3 moored")
+  expect tab.is_visible("Saturday, February 6, 2027") and tab.is_visible("Spring tide")
+  expect not tab.is_visible("hoist")
+  tab.click("Go to today")
+  expect tab.is_visible("Monday, March 1, 2027") and tab.is_visible("hoist")
+}
+
+test "midnight offers the new day, and doesn't take the rope away" {
+  tab = open_today()
+  tab.click("hoist")
+  wait(15h)
+  expect tab.is_visible("Monday, March 1, 2027") and tab.value("Your phrase") == "hoist "
+  tab.click("Go to today")
+  expect tab.is_visible("Tuesday, March 2, 2027") and tab.value("Your phrase") == ""
+}

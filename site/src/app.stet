@@ -1,4 +1,5 @@
 import widgets/tabs
+import widgets/toasts
 
 import ./deck
 import ./today
@@ -60,5 +61,6 @@ view Page() {
         </div>
       </tabs.Panel>
     </main>
+    <toasts.ToastList/>
   </div>
 }

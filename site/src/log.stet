@@ -1,10 +1,12 @@
 // The player's logbook, which is the same in all of their tabs.
 import storage
+import time { Date }
 
 import ./rules/berth { Trial }
 import ./rules/jobs { Job }
 import ./rules/lessons { Lesson }
 import ./rules/logbook { Entry, Logbook }
+import ./rules/summary { summary_of }
 
 live saved = storage.slot("logbook", Logbook {})
 
@@ -14,6 +16,8 @@ pub fn entry_for(job: Job) -> Entry { @saved.value.entry(job.log_name()) }
 pub fn is_apprentice() -> Bool {
   @saved.value.entries.all((name, _) => Lesson.all.any(it => Job.lesson(it).log_name() == name))
 }
+
+pub fn summary(day: Date) -> Text { summary_of(@saved.value, day) }
 
 pub fn record(job: Job, trial: Trial) {
   name = job.log_name()

@@ -1,5 +1,7 @@
 // What has been tried at this berth, the way on from it, and the bosun's help.
 import icons { Icon }
+import time { Date }
+import widgets/toasts
 
 import ../deck
 import ../log
@@ -18,6 +20,9 @@ pub view Tries(berth: Berth) {
         <button on.click={log.note_hints(deck.job, u8(@hints + 1))}>
           if @hints == 0 { "Ask the bosun" } else { "Ask for another word" }
         </button>
+      }
+      if @entry.has_held() and deck.job is :sailing(day, _) {
+        <button on.click={copy_results(day)}>"Copy results"</button>
       }
       if @entry.has_held() and deck.job.next(today.date) is some(next) {
         <button class="onward" on.click={deck.take_up(next)}>
@@ -57,6 +62,16 @@ view Try(trial: Trial) {
     <Medal outcome={trial.outcome}/>
     <span class="grip">"grip {trial.grip}"</span>
   </li>
+}
+
+action copy_results(day: Date) {
+  skip if running
+
+  if await Clipboard.write(log.summary(day)) {
+    toasts.show("The day’s results are copied. They give no words away.", kind: :success)
+  } else {
+    toasts.show("This browser wouldn’t copy them.", kind: :error)
+  }
 }
 
 fn invitation(next: Job) -> Text {

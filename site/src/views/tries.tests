@@ -75,3 +75,22 @@ test "the bosun gives a phrase away a word at a time, and it's perfect" {
   tab.click("Night")
   expect not tab.has_text(css(".tries"), "The bosun would")
 }
+
+test "the day's results are copied, with each sailing's best grip, tries and hints" {
+  tab = open_today()
+  tab.click("Noon")
+  tab.click("Ask the bosun")
+  try_out(tab, "rise")
+  expect not tab.is_visible("Copy results")
+  tab.click("Dawn")
+  try_out(tab, "honest sheet")
+  try_out(tab, "old")
+  tab.click("Copy results")
+  expect tab.copied() == """
+    A Hitch in the Word, 2027-03-01
+    Dawn: ⚓ grip 4, 2 tries
+    Noon: 🌊 grip 0, 1 try, 1 hint
+    Night: not tried
+    """
+  expect tab.is_visible("The day’s results are copied. They give no words away.")
+}

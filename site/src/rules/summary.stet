@@ -1,0 +1,27 @@
+// A day's results as text to send to a friend. It gives no words away.
+import time { Date }
+
+import ./jobs { Job }
+import ./logbook { Entry, Logbook }
+import ./timetable { Sailing }
+
+pub fn summary_of(book: Logbook, day: Date) -> Text {
+  lines = Sailing.all.map(sailing => {
+    "{sailing.title}: {result_of(book.entry(Job.sailing(day, sailing).log_name()))}"
+  })
+
+  "A Hitch in the Word, {day}\n{lines.join("\n")}"
+}
+
+fn result_of(entry: Entry) -> Text {
+  best = entry.best_trial() else return "not tried"
+  sign = match best.outcome {
+    :adrift => "🌊"
+    :moored => "⚓"
+    :perfect => "⭐"
+  }
+
+  tries = entry.trials.size.with_noun("try", "tries")
+  help = if entry.hints > 0 { ", {Int(entry.hints).with_noun("hint", "hints")}" } else { "" }
+  "{sign} grip {best.grip}, {tries}{help}"
+}

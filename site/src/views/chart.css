@@ -14,6 +14,8 @@ text { text-anchor: middle; }
   animation: draw 0.35s ease-out;
 }
 
+.aside { opacity: 0.25; }
+.tile { cursor: default; user-select: none; }
 .gone { opacity: 0.25; stroke-width: 2; transition: opacity 0.4s; }
 
 .tile rect { fill: var(--card); stroke: #c9a064; stroke-width: 1.5; }

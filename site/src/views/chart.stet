@@ -4,6 +4,7 @@ import ../pull
 import ../rules/loops { Loop }
 import ../screen
 import ../shapes/brackets { crossings_of, levels_of }
+import ../tracing
 import ./rope { capital }
 
 const chart_height = 156.0
@@ -47,6 +48,7 @@ pub view Chart() {
     for number, one in deck.loops key one.end {
       <path
         class="bracket twine-{number}"
+        class.aside={tracing.is_aside(one)}
         class.gone={not pull.remaining.has(one)}
         d={@grid.bracket(one, @levels[number])}
         pathLength="1"
@@ -71,7 +73,12 @@ view Tile(place: Int, x: F64, width: F64) {
   if deck.letters.get(place) is some(letter) {
     number = deck.loops.find_where(one => one.start == place or one.end == place)
     is_paired = number is some(found) and pull.remaining.has(deck.loops[found])
-    <g class="tile twine-{number else -1}" class.paired={is_paired}>
+    <g
+      class="tile twine-{number else -1}"
+      class.paired={is_paired}
+      on.pointerenter={tracing.point_at(place)}
+      on.pointerleave={tracing.point_at(none)}
+    >
       <rect x={x - width / 2.0} y={rope_y - 16.0} width={width} height="32" rx="8"/>
       <text x={x} y={rope_y + 7.0}>{capital(letter)}</text>
     </g>

@@ -2,12 +2,16 @@
 import ../deck
 import ../pull
 import ../rules/berth { Berth, Outcome }
+import ../rules/loops { Loop }
+import ../tracing
 import ./rope { capital }
 
 pub view Report() {
   <div class="report">
     <p role="status">
-      if pull.step is :over(grip, outcome) {
+      if tracing.traced is some(one) {
+        {grips_of(one)}
+      } else if pull.step is :over(grip, outcome) {
         <strong>{headline(outcome, grip)}</strong>
         " {verdict(grip)}"
       } else {
@@ -39,7 +43,7 @@ view Gauge(berth: Berth) {
 
 fn commentary() -> Text {
   if pull.slipping is some(one) {
-    return "The {capital(deck.letters[one.start])} loop grips nothing, and runs out."
+    return "The {name_of(one)} loop grips nothing, and runs out."
   }
 
   match pull.step {
@@ -49,6 +53,15 @@ fn commentary() -> Text {
     _ if deck.loops.is_empty() => "No loops yet. It takes two of a letter to make one."
     else => "{deck.loops.size.with_noun("loop", "loops")} on the rope."
   }
+}
+
+fn name_of(one: Loop) -> Text { capital(deck.letters[one.start]) }
+
+fn grips_of(one: Loop) -> Text {
+  names = tracing.gripped.map(name_of)
+  last = names.last() else return "The {name_of(one)} loop grips nothing, so it will run out."
+  others = if names.size > 1 { "{names[..names.size - 1].join(", ")} and " } else { "" }
+  "The {name_of(one)} loop grips {others}{last}."
 }
 
 fn headline(outcome: Outcome?, grip: Int) -> Text {

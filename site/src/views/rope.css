@@ -12,6 +12,9 @@ path { fill: none; }
   animation: pinch 0.45s ease-in;
 }
 
+.aside { opacity: 0.25; }
+.trace { stroke: var(--twine); stroke-width: 9; opacity: 0.85; }
+.bead { cursor: default; user-select: none; }
 .slipping { animation: slip 0.9s ease-in forwards; }
 
 .bead circle { fill: #fffaf0; stroke: #4a2f17; stroke-width: 1.5; }

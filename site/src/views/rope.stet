@@ -5,6 +5,7 @@ import ../rules/loops { Loop }
 import ../shapes/cord
 import ../shapes/points { Point }
 import ../shapes/tangle { Rope, bead_radius, point_of }
+import ../tracing
 
 pub view RopeDrawing(chain: [Point], rope: Rope, is_tied: Bool) {
   <g class="rope">
@@ -13,12 +14,22 @@ pub view RopeDrawing(chain: [Point], rope: Rope, is_tied: Bool) {
     for span in 1..=rope.length by 2 { <Span chain={chain} span={span}/> }
     if is_tied { <Turns at={chain[0]}/> }
     for number, one in deck.loops key one.end {
+      if tracing.traced == one and rope.loops.has(one) {
+        <path class="trace twine-{number}" d={cord.center_line(chain, one.start + 1, one.end + 1)}/>
+      }
+    }
+    for number, one in deck.loops key one.end {
       if rope.loops.has(one) { <Pinch chain={chain} one={one} number={number}/> }
     }
     for place in 0..rope.length {
       at = chain[point_of(place)]
       if deck.letters.get(place) is some(letter) {
-        <g class="bead" transform="translate({at.written()})">
+        <g
+          class="bead"
+          on.pointerenter={tracing.point_at(place)}
+          on.pointerleave={tracing.point_at(none)}
+          transform="translate({at.written()})"
+        >
           <circle r={bead_radius - 1.0}/>
           <text y="6.5">{capital(letter)}</text>
         </g>
@@ -51,6 +62,7 @@ view Turns(at: Point) {
 view Pinch(chain: [Point], one: Loop, number: Int) {
   <path
     class="pinch twine-{number}"
+    class.aside={tracing.is_aside(one)}
     class.slipping={pull.slipping == one}
     d="M{chain[point_of(one.start)].written()}L{chain[point_of(one.end)].written()}"
   />

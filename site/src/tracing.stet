@@ -1,0 +1,31 @@
+// Pointing at a loop picks it out in the tangle and on the chart, with the loops that it grips.
+import ./deck
+import ./pull
+import ./rules/loops { Loop, interlock }
+
+// The place of the letter that's under the pointer.
+var pointed: Int? = none
+
+pub live traced: Loop? = if pull.is_under_way or pull.outcome == :adrift {
+  none
+} else {
+  pull.remaining.first_where(one => @pointed == some(one.start) or @pointed == some(one.end))
+}
+
+pub live gripped: List<Loop> =
+  pull.remaining.filter(other => { @traced is some(one) and interlock(one, other) })
+
+// A letter that's removed from under the pointer never hears it leave. And a pointer that has been
+// left on a letter mustn't hide the verdict.
+task let_go {
+  restart on deck.letters, pull.step
+
+  @pointed = none
+}
+
+pub fn point_at(place: Int?) { @pointed = place }
+
+// Whether another loop is being traced, which has nothing to do with this one.
+pub fn is_aside(one: Loop) -> Bool {
+  @traced is some(other) and other != one and not @gripped.has(one)
+}

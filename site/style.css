@@ -39,6 +39,7 @@ h1 { font-size: 1.75rem; }
 
 @media (max-width: 899px) {
   .page { padding: 10px 12px 24px; }
+  .page > header { justify-content: space-between; column-gap: 8px; }
   .quayside { grid-template-columns: minmax(0, 1fr); gap: 14px; }
 
   /* The orders go above the picture, so that the locker is next to the rope. */

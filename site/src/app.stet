@@ -1,7 +1,9 @@
+import icons { Icon }
 import widgets/tabs
 import widgets/toasts
 
 import ./deck
+import ./sound
 import ./today
 import ./views/chart { Chart }
 import ./views/harbor { Harbor }
@@ -46,6 +48,9 @@ view Page() {
       >
         view label(tab) { {tab.title} }
       </tabs.Tabs>
+      <button class="ghost icon" aria-label="Sound" aria-pressed={sound.is_on} on.click={sound.switch()}>
+        <Icon name={if sound.is_on { icons.volume_2 } else { icons.volume_x }}/>
+      </button>
     </header>
     <main>
       <tabs.Panel id="jobs" class="quayside">

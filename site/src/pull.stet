@@ -4,6 +4,7 @@ import ./log
 import ./rules/berth { Outcome }
 import ./rules/loops { Loop, grip }
 import ./rules/strain
+import ./sound
 
 // The practice rope has no tide, and so no outcome.
 pub type Step =
@@ -43,19 +44,25 @@ pub action begin() {
   trial = deck.berth?.try_phrase(deck.words)
   total = trial?.grip else grip(deck.loops)
   @step = :taking_strain
+  sound.creak()
   await sleep(800ms)
   for gone in 0..@loose.size {
     @step = :running_out(gone)
     await sleep(900ms)
+    sound.slip()
   }
 
   for counted in 0..=total {
     @step = :counting(counted)
+    if counted > 0 { sound.bite(counted) }
     await sleep(min(300ms, 1800ms / (total + 1)))
   }
 
   @step = :over(total, trial?.outcome)
-  if trial is some(finished) { log.record(deck.job, finished) }
+  if trial is some(finished) {
+    log.record(deck.job, finished)
+    sound.verdict(finished.outcome)
+  }
 }
 
 // A pull is only about the phrase that it began with, so any change to the rope has to call this.

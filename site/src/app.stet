@@ -48,7 +48,12 @@ view Page() {
       >
         view label(tab) { {tab.title} }
       </tabs.Tabs>
-      <button class="ghost icon" aria-label="Sound" aria-pressed={sound.is_on} on.click={sound.switch()}>
+      <button
+        class="ghost icon"
+        aria-label="Sound"
+        aria-pressed={sound.is_on}
+        on.click={sound.switch()}
+      >
         <Icon name={if sound.is_on { icons.volume_2 } else { icons.volume_x }}/>
       </button>
     </header>

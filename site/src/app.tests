@@ -1,4 +1,4 @@
-import test_tabs { css, wait }
+import test_tabs { css, open_tab, wait }
 
 import ./helpers { open_today }
 
@@ -15,4 +15,22 @@ test "the page fits a small phone, and a pull brings the harbor back into sight"
   wait(6s)
   expect not tab.overflows_horizontally(css("html"))
   expect tab.bounding_box(css("#harbor")).y > -1.0
+}
+
+test "no run of clicks, keys and reloads breaks the page" {
+  set_time_limit(240s)
+  tab = open_tab("/")
+  tab.set_frame_rate(2)
+  tab.click(each("Lessons", "Today’s tide", "Practice"))
+  tab.run_random_steps(50)
+}
+
+test "with reduced motion, the rope takes its shape at once" {
+  tab = open_today()
+  tab.set_reduced_motion(true)
+  tab.type("Your phrase", "hoist honest")
+  wait(50ms)
+  first = tab.attribute(css(".bead:last-child"), "transform")
+  wait(2s)
+  expect first is not none and tab.attribute(css(".bead:last-child"), "transform") == first
 }

@@ -17,7 +17,7 @@ pub fn Lesson.berth(self) -> Berth {
 pub table teaching(lesson: Lesson) -> Str {
   :interlock => """
     You’re the deckhand, and you moor the ferry with words. Two matching letters are pinched into a
-    loop. In ONION the loops’ ends alternate, O N O N, so they grip each other. Try it.
+    loop. In ONION the loops’ ends alternate, O N O N, so they grip each other. Let the ferry pull!
     """
   :nest      => """
     In REDDER each loop lies wholly inside another, so none of them grips. Nor do loops that lie side

@@ -5,9 +5,9 @@ import ./stage { Stage, narrow_stage, stage_height, wide_stage }
 // letters touching, and no other letter so near that it would hide one.
 fn expect_readable(letters: [u8], rope_length: Size, on: Stage, slack: F64) {
   loops = pair_off(letters)
-  chain =
-    lay_out(Rope { length: rope_length, letter_count: letters.size, loops, slack }, on.mooring)
-  expect chain.first() == on.mooring.shore_end and chain.last() == on.mooring.ferry_end
+  mooring = if slack < 1.0 { on.mooring.strained() } else { on.mooring }
+  chain = lay_out(Rope { length: rope_length, letter_count: letters.size, loops, slack }, mooring)
+  expect chain.first() == mooring.shore_end and chain.last() == mooring.ferry_end
   expect chain.all(at => 0.0 < at.x < on.width and 0.0 < at.y < stage_height)
   for end in 0..letters.size {
     for start in 0..end {

@@ -12,7 +12,7 @@
 html, body { background: light-dark(#f7f0e1, #100f0d); }
 
 /* The page is no wider than lets the whole picture and its chart fit in the window's height. */
-.page { max-width: clamp(1040px, 142vh + 130px, 1560px); margin: auto; padding: 14px 24px 24px; }
+.page { max-width: clamp(1040px, 146vh + 110px, 1560px); margin: auto; padding: 14px 24px 24px; }
 
 .page > header { display: flex; flex-wrap: wrap; gap: 4px 20px; align-items: center; margin-bottom: 14px; }
 .page > header hgroup { margin-right: auto; }
@@ -37,8 +37,8 @@ h1 { font-size: 1.75rem; }
 
 .controls { display: grid; gap: 16px; }
 
-@media (max-width: 899px) {
-  .page { padding: 10px 12px 24px; }
+@media (max-width: 999px) {
+  .page { max-width: 760px; padding: 10px 12px 24px; }
   .page > header { justify-content: space-between; column-gap: 8px; }
   .quayside { grid-template-columns: minmax(0, 1fr); gap: 14px; }
 

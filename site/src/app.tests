@@ -1,6 +1,6 @@
 import test_tabs { css, open_tab, wait }
 
-import ./helpers { open_today }
+import ./helpers { open_today, try_out }
 
 with test_tabs
 
@@ -15,6 +15,15 @@ test "the page fits a small phone, and a pull brings the harbor back into sight"
   wait(6s)
   expect not tab.overflows_horizontally(css("html"))
   expect tab.bounding_box(css("#harbor")).y > -1.0
+}
+
+test "on a phone, going on to the next sailing brings its orders into sight" {
+  tab = open_today()
+  tab.resize(390, 640)
+  try_out(tab, "hoist honest")
+  tab.click("On to noon")
+  wait(1s)
+  expect tab.bounding_box(css("#orders")).y > -1.0
 }
 
 test "no run of clicks, keys and reloads breaks the page" {

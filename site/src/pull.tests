@@ -44,7 +44,7 @@ test "loose loops run out one by one, from the ferry's end, and the rest stay" {
 
   expect report_of(tab) == "3 loops bite down…"
   wait(2s)
-  expect report_of(tab) == "A grip of 3. 3 loops held."
+  expect report_of(tab) == "A grip of 3. The pull leaves 3 loops."
   expect tab.texts(css(".tile.paired")).join("") == "MURMUR" and tab.count(css(".pinch")) == 3
 }
 

@@ -14,7 +14,14 @@ import ./medal { Medal }
 import ./tide_table { TideTable }
 
 pub view Orders() {
-  <section class="orders">
+  // On a phone, the button that leads to the next job is a long way below its orders.
+  task show_orders {
+    restart on deck.job
+
+    Window.scroll_into_view("orders")
+  }
+
+  <section id="orders" class="orders">
     match deck.job {
       :lesson(lesson) => <LessonOrders chosen={lesson}/>
       :sailing(day, _) => <SailingOrders day={day}/>

@@ -75,7 +75,11 @@ fn headline(outcome: Outcome?, grip: Int) -> Text {
 
 fn verdict(grip: Int) -> Text {
   berth = deck.berth else {
-    return if grip == 0 { "No two loops interlock." } else { "{pull.remaining.size} loops held." }
+    return if grip == 0 {
+      "No two loops interlock."
+    } else {
+      "The pull leaves {pull.remaining.size} loops."
+    }
   }
 
   if grip < berth.demand {

@@ -42,7 +42,8 @@ pub fn Stage.cast_adrift(self, chain: [Point]) -> List<Point> {
   drift = 160.0 * @ferry_scale
   List.filled_by(chain.size, i => {
     along = F64(i) / F64(chain.size - 1)
-    afloat = waterline + 7.0 * (along * 16.0).sin()
-    point(chain[i].x + drift, afloat + (chain[i].y - afloat) * along.powi(5))
+    straight = @mooring.shore_end.toward(@mooring.ferry_end, along)
+    drop = waterline - straight.y + 7.0 * (along * 16.0).sin()
+    chain[i].plus(point(drift, drop * (1.0 - along.powi(5))))
   })
 }

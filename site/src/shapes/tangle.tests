@@ -45,3 +45,12 @@ test "any tangle can be read" (drawn: [u8; 20], count: u8, is_wide: Bool, is_pul
   on = if is_wide { wide_stage } else { narrow_stage }
   expect_readable(letters, 20, on, if is_pulled { 0.8 } else { 1.0 })
 }
+
+test "a full rope that's adrift leaves the quay, and its letters don't pile up" {
+  on = each(wide_stage, narrow_stage)
+  chain = on.cast_adrift(lay_out(Rope { length: 19, letter_count: 19 }, on.mooring))
+  expect chain[0].x > on.mooring.shore_end.x + 90.0
+  for place in 1..19 {
+    expect chain[point_of(place)].distance_to(chain[point_of(place - 1)]) > 2.0 * bead_radius
+  }
+}

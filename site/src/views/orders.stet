@@ -36,6 +36,7 @@ pub view Orders() {
       <p class="demand">
         "This tide demands a grip of " <strong>"{berth.demand}"</strong> " from "
         <strong>"{berth.gear.rope_length} letters"</strong> " of rope."
+        " The bosun’s best is {berth.best_grip}."
       </p>
     }
   </section>

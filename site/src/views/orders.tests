@@ -7,10 +7,12 @@ with test_tabs
 test "each sailing has its own rope, tide and phrase" {
   tab = open_today()
   expect tab.is_visible("Neap tide") and tab.is_visible("Monday, March 1, 2027")
-  expect text_at(tab, ".demand") == "This tide demands a grip of 4 from 11 letters of rope."
+  expect text_at(tab, ".demand")
+    == "This tide demands a grip of 4 from 11 letters of rope. The bosun’s best is 6."
   tab.click("moon")
   tab.click("Night")
-  expect text_at(tab, ".demand") == "This tide demands a grip of 10 from 19 letters of rope."
+  expect text_at(tab, ".demand")
+    == "This tide demands a grip of 10 from 19 letters of rope. The bosun’s best is 16."
   expect tab.count(css(".spare")) == 19 and tab.count(css(".locker button")) == 12
   tab.type("Your phrase", "trawler sextant noon")
   tab.click("Dawn")

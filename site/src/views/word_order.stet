@@ -24,7 +24,7 @@ pub view WordOrder() {
 
   <div class="word-order">
     if @chips.size < 2 {
-      <small>"With two words or more, you can drag them into another order here."</small>
+      <small>"Words line up here, to drag into order."</small>
     } else {
       <Sortable
         items={@chips}

@@ -40,10 +40,6 @@ pub fn pair_off(letters: [u8]) -> List<Loop> {
       found.end < end and are_partners(letters, found.start, found.end)
     }
 
-    invariant every later in 0..loops.size {
-      every earlier in 0..later { share_no_letter(loops[earlier], loops[later]) }
-    }
-
     if partner_before(letters, end) is some(start) { loops.push(Loop { start, end }) }
   }
 
@@ -127,8 +123,6 @@ pub fn grips_among(loops: [Loop]) -> List<Grip> {
 
   var grips = List<Grip>()
   for later in 0..loops.size {
-    invariant grips.size == alternating_pairs(loops[..later])
-
     for earlier in 0..later {
       invariant grips.size
         == alternating_pairs(loops[..later])

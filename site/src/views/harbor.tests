@@ -1,6 +1,6 @@
 import test_tabs { BoundingBox, css, wait }
 
-import ../helpers { open_practice }
+import ../helpers { open_practice, open_today }
 
 with test_tabs
 
@@ -23,4 +23,28 @@ test "the rope curls until the matching letters touch" {
   beads = tab.bounding_boxes(css(".bead"))
   expect are_touching(beads[0], beads[3]) and are_touching(beads[1], beads[4])
   expect not are_touching(beads[0], beads[1]) and not are_touching(beads[2], beads[3])
+}
+
+test "a loop's pinch joins its two letters, and its trace runs from one to the other" {
+  tab = open_practice()
+  tab.type("Your phrase", "salts")
+  wait(3s)
+  ends = [0, 4].map(place => {
+    moved = tab.attribute(css(".bead:nth-last-of-type({5 - place})"), "transform") else ""
+    moved.replace("translate(", "").replace(")", "")
+  })
+
+  expect tab.attribute(css(".pinch"), "d") == "M{ends[0]}L{ends[1]}"
+  tab.hover(css(".chart g:first-of-type"))
+  trace_line = tab.attribute(css(".trace"), "d") else ""
+  expect trace_line.starts_with("M{ends[0]}C") and trace_line.ends_with(" {ends[1]}")
+}
+
+// The moon was at its last quarter on February 28, 2027, so a little under half is lit, on the
+// left.
+test "the night sky has that day's moon" {
+  tab = open_today()
+  tab.click("Night")
+  expect tab.attribute(css(".night .moon path"), "d")
+    == "M0 -26A26 26 0 0 0 0 26A3.26 26 0 0 1 0 -26Z"
 }

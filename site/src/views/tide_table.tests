@@ -15,6 +15,10 @@ test "the table has four weeks up to today, with what was moored" {
   expect tab.texts(css(".days small")).join(" ") == "Tue Wed Thu Fri Sat Sun Mon"
   expect tab.is_focused("Mar 1, 2027: Neap tide, 1 of 3 moored")
   expect tab.count(css(".day .medal")) == 1
+
+  // The water stands higher at the new moon, on February 6, than at today's last quarter.
+  water = tab.bounding_boxes(css(".day .water"))
+  expect water[4].height > 2.0 * water[27].height
   tab.press("escape")
   expect tab.count(css(".day")) == 0
 }

@@ -30,6 +30,8 @@ pub fn point_of(place: Int) -> Int { (place + 1) * links_per_span }
 pub data Rope { length: Size, letter_count: Size = 0, loops: List<Loop> = [], slack: F64 = 1.0 }
 
 pub fn lay_out(rope: Rope, mooring: Mooring) -> List<Point> {
+  require rope.letter_count <= rope.length
+
   spans = spans_for(rope, mooring)
   partners = partners_on(rope)
   var chain = curled(spans, mooring)

@@ -17,6 +17,8 @@ test "each sailing has its own rope, tide and phrase" {
   tab.type("Your phrase", "trawler sextant noon")
   tab.click("Dawn")
   expect tab.texts(css(".bead")).join("") == "MOON" and tab.count(css(".spare")) == 7
+  tab.click("Night")
+  expect tab.texts(css(".bead")).join("") == "TRAWLERSEXTANTNOON"
 }
 
 test "today is the date where the player is" {

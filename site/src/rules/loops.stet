@@ -20,6 +20,12 @@ spec fn share_no_letter(a: Loop, b: Loop) -> Bool {
   a.start != b.start and a.start != b.end and a.end != b.start and a.end != b.end
 }
 
+pub spec fn are_in_closing_order(loops: [Loop]) -> Bool {
+  every later in 0..loops.size {
+    every earlier in 0..later { loops[earlier].end < loops[later].end }
+  }
+}
+
 // Pairs off repeated letters in order of appearance. The loops come in the order that they close.
 pub fn pair_off(letters: [u8]) -> List<Loop> {
   claim every found in result { are_partners(letters, found.start, found.end) }
@@ -33,6 +39,8 @@ pub fn pair_off(letters: [u8]) -> List<Loop> {
   claim every later in 0..result.size {
     every earlier in 0..later { share_no_letter(result[earlier], result[later]) }
   }
+
+  claim are_in_closing_order(result)
 
   var loops = List<Loop>()
   for end in 0..letters.size {
@@ -121,9 +129,26 @@ pub fn grips_among(loops: [Loop]) -> List<Grip> {
     found.earlier < found.later < loops.size and interlock(loops[found.earlier], loops[found.later])
   }
 
+  // No pair is left out, and none is listed twice.
+  claim every later in 0..loops.size {
+    every earlier in 0..later {
+      if interlock(loops[earlier], loops[later]) { result.has(Grip { earlier, later }) }
+    }
+  }
+
+  claim every second in 0..result.size {
+    every first in 0..second { result[first] != result[second] }
+  }
+
   var grips = List<Grip>()
   for later in 0..loops.size {
+    invariant every found in grips { found.later < later }
+
     for earlier in 0..later {
+      invariant every found in grips {
+        found.later < later or (found.later == later and found.earlier < earlier)
+      }
+
       invariant grips.size
         == alternating_pairs(loops[..later])
           + loops[..earlier].count(one => interlock(one, loops[later]))

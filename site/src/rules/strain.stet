@@ -1,5 +1,5 @@
 // What the ferry's pull does to a tangle: the loose loops run out, and the rest remain.
-import ./loops { Loop, alternating_pairs, interlock }
+import ./loops { Loop, alternating_pairs, are_in_closing_order, interlock }
 
 // A loop is loose if it grips no other.
 pub fn is_loose(one: Loop, all: [Loop]) -> Bool { not all.any(other => interlock(one, other)) }
@@ -12,6 +12,13 @@ pub fn running_order(all: [Loop]) -> List<Loop> {
 
   claim every one in result { all.has(one) }
 
+  // No loop runs out twice, and each closes nearer the quay than the one before it.
+  claim if are_in_closing_order(all) {
+    every later in 0..result.size {
+      every earlier in 0..later { result[later].end < result[earlier].end }
+    }
+  }
+
   all.filter(one => is_loose(one, all)).reversed()
 }
 
@@ -22,6 +29,9 @@ pub fn remainder(all: [Loop]) -> List<Loop> {
   }
 
   claim every one in result { all.has(one) }
+
+  // Every loop either runs out or remains, just once.
+  claim is_permutation(running_order(all) + result, all)
 
   // Losing the loose loops costs no grip.
   claim alternating_pairs(result) == alternating_pairs(all)

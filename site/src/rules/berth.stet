@@ -3,7 +3,7 @@ import json { Json }
 
 import ./bosun
 import ./loops { alternating_pairs, pair_off }
-import ./phrases { Gear, grip_of, letters_of }
+import ./phrases { Gear, grip_in, grip_of, letters_of }
 import ./strain { remainder }
 
 // How hard a tide runs, as a percentage of the known phrase's grip.
@@ -16,10 +16,12 @@ pub type Berth {
   pub readonly demand: Int,
 }
   // The tide never demands more grip than a known phrase achieves on this length of rope.
-  claim @gear.allows(@known) and @best_grip == alternating_pairs(pair_off(letters_of(@known)))
+  claim @gear.allows(@known) and @best_grip == grip_in(@known)
   claim @demand <= @best_grip
   // Nor does it ever let a rope hold that has no grip at all.
   claim @demand >= 1
+  // What the page calls the bosun's best can't be beaten.
+  claim every words: List<Text> { if @gear.allows(words) { grip_in(words) <= @best_grip } }
 
 // A perfect mooring has as much grip as the known phrase.
 pub type Outcome = adrift | moored | perfect
@@ -44,7 +46,7 @@ pub fn Berth.try_phrase(self, words: [Text]) -> Trial? {
     trial.words == words
       and trial.grip == grip_left
       and (trial.outcome != :adrift) == (grip_left >= @demand)
-      and (trial.outcome == :perfect) == (grip_left >= @best_grip)
+      and (trial.outcome == :perfect) == (grip_left == @best_grip)
   }
 
   if @gear.problem_with(words) is not none { return none }

@@ -1,3 +1,5 @@
+import ./phrases { words_in }
+
 fn best_of(locker: List<Text>, rope_length: Size) -> List<Text> {
   best_phrase(Gear { locker, rope_length })
 }
@@ -11,6 +13,13 @@ expect best_of(["tug", "onion"], 9) == ["onion"]
 
 // The best phrase can fill the rope to its last letter.
 expect grip_of(best_of(["onion", "hot", "shots"], 8)) == 6
+
+// This is the night locker of 2027-05-07, where no phrase of four words has a grip above 15.
+test "the best phrase may take five words" {
+  locker = words_in("aft bait crest iron orange otter pearl red shanty tempest under weary")
+  best = best_of(locker, 19)
+  expect best == ["red", "bait", "under", "aft", "iron"] and grip_of(best) == 17
+}
 
 test "no phrase has more grip than the bosun's" (length: u8, picks: List<u8>) {
   locker: List<Text> = ["sea", "seal", "oars", "rose", "sailor", "eel", "lass"]

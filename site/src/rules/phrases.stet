@@ -22,7 +22,15 @@ pub fn words_in(typed: Str) -> List<Text> {
 }
 
 // The letters that lie along the rope. The spaces between words take up none of it.
-pub fn letters_of(words: [Text]) -> Text { words.join("") }
+pub fn letters_of(words: [Text]) -> Text {
+  claim result.bytes == words.flat_map(word => word.bytes)
+  claim result.size == rope_for(words)
+
+  words.join("")
+}
+
+// How much rope a phrase takes up.
+pub spec fn rope_for(words: [Text]) -> Int { words.sum(word => word.size) }
 
 // What goes on the rope while a phrase is being typed, when it may be too long or not all letters.
 pub fn letters_that_fit(words: [Text], rope_length: Size) -> List<u8> {
@@ -30,8 +38,11 @@ pub fn letters_that_fit(words: [Text], rope_length: Size) -> List<u8> {
   letters[..min(letters.size, rope_length)]
 }
 
+// The grip of a phrase, as the brief defines it.
+pub spec fn grip_in(words: [Text]) -> Int { alternating_pairs(pair_off(letters_of(words))) }
+
 pub fn grip_of(words: [Text]) -> Int {
-  claim result == alternating_pairs(pair_off(letters_of(words)))
+  claim result == grip_in(words)
 
   grip(pair_off(letters_of(words)))
 }
@@ -39,7 +50,7 @@ pub fn grip_of(words: [Text]) -> Int {
 // A phrase may be tied if its words come from the locker, each at most once, and fit on the rope.
 pub spec fn Gear.allows(self, words: [Text]) -> Bool {
   words.size > 0
-    and letters_of(words).size <= @rope_length
+    and rope_for(words) <= @rope_length
     and every at in 0..words.size { @locker.has(words[at]) and not words[..at].has(words[at]) }
 }
 

@@ -23,6 +23,11 @@ pub type Berth {
   // What the page calls the bosun's best can't be beaten.
   claim every words: List<Text> { if @gear.allows(words) { grip_in(words) <= @best_grip } }
 
+// Whether the demand is this percentage of the best grip, rounded up.
+pub spec fn Berth.has_tide_of(self, percent: Int) -> Bool {
+  100 * (@demand - 1) < percent * @best_grip <= 100 * @demand
+}
+
 // A perfect mooring has as much grip as the known phrase.
 pub type Outcome = adrift | moored | perfect
 Outcome is Json
@@ -32,6 +37,9 @@ Trial is Json
 
 // There's no berth if the bosun can't get any grip from this gear.
 pub fn Berth.for_gear(gear: Gear, strength: Strength) -> Berth? {
+  claim (result is none) == every words: List<Text> { if gear.allows(words) { grip_in(words) == 0 } }
+  claim if result is some(berth) { berth.gear == gear and berth.has_tide_of(strength) }
+
   known = bosun.best_phrase(gear)
   best_grip = grip_of(known)
   if gear.problem_with(known) is not none or best_grip == 0 { return none }

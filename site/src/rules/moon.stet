@@ -28,8 +28,23 @@ pub fn phase_on(day: Date) -> Phase {
 
 // Tides are strongest at the new and the full moon, and weakest at the quarters.
 pub fn strength_on(day: Date) -> Strength {
+  // The figures are the README's, and are written out so that they don't follow the constants.
+  claim 55 <= result <= 85
+  claim if phase_on(day) is 0 | 50 { result == 85 }
+  claim if phase_on(day) is 25 | 75 { result == 55 }
+
   from_quarter = (phase_on(day) % 50 - 25).abs()
   neap_strength + (spring_strength - neap_strength) * from_quarter / 25
+}
+
+spec fn distance_from_springs(phase: Int) -> Int {
+  min(min(phase, 100 - phase), (phase - 50).abs())
+}
+
+// The nearer that a day is to the new or the full moon, the stronger its tide.
+pub proof fn tides_follow_the_moon(day: Date, other: Date) {
+  claim (strength_on(day) > strength_on(other))
+    == (distance_from_springs(phase_on(day)) < distance_from_springs(phase_on(other)))
 }
 
 pub fn tide_on(day: Date) -> Tide {

@@ -17,6 +17,11 @@ pub table Sailing | title: Str | rope_length: Size | locker_size: Size | least_g
 }
 
 pub fn berth_for(day: Date, sailing: Sailing) -> Berth {
+  claim result.gear.rope_length == sailing.rope_length
+  claim every word in result.gear.locker { built_in_words.has(word) }
+  claim result.best_grip >= sailing.least_grip
+  claim result.has_tide_of(moon.strength_on(day))
+
   var dice = random.stream(Int(day.day_number()), Int(sailing))
   loop {
     locker = dice.sample(built_in_words, sailing.locker_size).sorted()

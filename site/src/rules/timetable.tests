@@ -1,5 +1,13 @@
+import codec
+import sha256 { sha256 }
+
+// The claims and the tests below go by this table, so its figures are written out once here.
+expect Sailing.all.map(sailing => Int(sailing.rope_length)) == [11, 15, 19]
+expect Sailing.all.map(sailing => Int(sailing.locker_size)) == [8, 10, 12]
+expect Sailing.all.map(sailing => sailing.least_grip) == [5, 8, 15]
+
 test "the built-in words are short, plain and all different" {
-  expect built_in_words.size > 500 and Set.of(built_in_words).size == built_in_words.size
+  expect built_in_words.size == 577 and Set.of(built_in_words).size == built_in_words.size
   for word in built_in_words {
     expect 3 <= word.size <= 7 and word.bytes.all(letter => letter is 'a'..='z')
   }
@@ -35,4 +43,24 @@ test "a day's locker is always the same" {
   // In GOLD YARD OAR, O grips A and R, D grips A and R, and A grips R. The tide is a spring.
   expect berth.known == ["gold", "yard", "oar"] and berth.best_grip == 5 and berth.demand == 4
   expect berth_for(Date.from_day_number(20_828), :dawn).gear != berth.gear
+}
+
+// One word that's swapped for another changes only the days that draw it, which the test above
+// would miss.
+test "the built-in words are always the same" {
+  expect codec.hex(sha256(built_in_words.join(" ")))
+    == "06958eecf3842df74b95aa2e8f5f6c496f2825d76e636d1fe105fa33dfba3878"
+}
+
+// The moon is new on 2027-02-06, and the tide is 83%. So these are 4.98, 6.64 and 13.28, rounded
+// up.
+test "each sailing of a day has its own locker, and that day's tide" {
+  (sailing, known, best_grip, demand) = each(
+    (Sailing.dawn, "barge barrel", 6, 5),
+    (:noon, "fair swift marsh", 8, 7),
+    (:night, "deck bold treacle roar", 16, 14),
+  )
+
+  berth = berth_for(Date.from_day_number(20_855), sailing)
+  expect berth.known.join(" ") == known and berth.best_grip == best_grip and berth.demand == demand
 }

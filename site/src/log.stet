@@ -8,7 +8,7 @@ import ./rules/lessons { Lesson }
 import ./rules/logbook { Entry, Logbook }
 import ./rules/summary { summary_of }
 
-live saved = storage.slot("logbook", Logbook {})
+live saved = storage.slot("logbook", Logbook())
 
 pub fn entry_for(job: Job) -> Entry { @saved.value.entry(job.log_name()) }
 

@@ -21,7 +21,9 @@ pub type Berth {
   // Nor does it ever let a rope hold that has no grip at all.
   claim @demand >= 1
   // What the page calls the bosun's best can't be beaten.
-  claim every words: List<Text> { if @gear.allows(words) { grip_in(words) <= @best_grip } }
+  claim every words: List<Text> {
+    if @gear.allows(words) { grip_in(words) <= @best_grip }
+  }
 
 // Whether the demand is this percentage of the best grip, rounded up.
 pub spec fn Berth.has_tide_of(self, percent: Int) -> Bool {
@@ -37,7 +39,10 @@ Trial is Json
 
 // There's no berth if the bosun can't get any grip from this gear.
 pub fn Berth.for_gear(gear: Gear, strength: Strength) -> Berth? {
-  claim (result is none) == every words: List<Text> { if gear.allows(words) { grip_in(words) == 0 } }
+  claim (result is none) == every words: List<Text> {
+    if gear.allows(words) { grip_in(words) == 0 }
+  }
+
   claim if result is some(berth) { berth.gear == gear and berth.has_tide_of(strength) }
 
   known = bosun.best_phrase(gear)

@@ -7,12 +7,35 @@ import ./berth { Outcome, Trial }
 pub data Entry { trials: List<Trial> = [], hints: u8 = 0 }
 Entry is Json
 
-pub data Logbook { entries: Map<Text, Entry> = Map() }
-Logbook is Json
+pub type Logbook { pub readonly entries: Map<Text, Entry> = Map() }
+  // Whatever is logged later, a try is never lost or changed, and a hint is never taken back.
+  claim every method {
+    every name: Text { @entry(name).follows((old self).entry(name)) }
+  }
+
+pub Logbook is Json
+
+spec fn Entry.follows(self, earlier: Entry) -> Bool {
+  earlier.trials.is_prefix_of(@trials) and earlier.hints <= @hints
+}
+
+pub fn Logbook.new() -> Logbook { Logbook {} }
 
 pub fn Logbook.entry(self, berth_name: Str) -> Entry { @entries.get(berth_name) else Entry {} }
 
+spec fn Logbook.differs_only_at(self, berth_name: Str, other: Logbook) -> Bool {
+  every name: Text {
+    name == berth_name or @entries.get(name) == other.entries.get(name)
+  }
+}
+
 pub fn Logbook.record(edit self, berth_name: Str, trial: Trial) {
+  spec before = (old self).entry(berth_name)
+  claim @entry(berth_name).trials
+    == if before.trials.has(trial) { before.trials } else { before.trials + [trial] }
+  claim @entry(berth_name).hints == before.hints
+  claim @differs_only_at(berth_name, old self)
+
   @entries.get_or_insert(berth_name, Entry {}).record(trial)
 }
 
@@ -24,7 +47,12 @@ fn Entry.record(edit self, trial: Trial) {
   if not @trials.has(trial) { @trials.push(trial) }
 }
 
+// A tab that hasn't yet heard of another's hints may give a lower count than the one that's saved.
 pub fn Logbook.note_hints(edit self, berth_name: Str, hints: u8) {
+  spec before = (old self).entry(berth_name)
+  claim @entry(berth_name) == Entry { ..before, hints: max(before.hints, hints) }
+  claim @differs_only_at(berth_name, old self)
+
   edit entry = @entries.get_or_insert(berth_name, Entry {})
   entry.hints = max(entry.hints, hints)
 }
@@ -40,6 +68,17 @@ pub fn Entry.standing(self) -> Outcome? {
   @trials.max_by(trial => Int(trial.outcome))?.outcome
 }
 
-pub fn Entry.has_held(self) -> Bool { @standing() is some(:moored | :perfect) }
+pub fn Entry.has_held(self) -> Bool {
+  claim result == @trials.any(trial => trial.outcome != :adrift)
 
-pub fn Entry.best_trial(self) -> Trial? { @trials.max_by(trial => trial.grip) }
+  @standing() is some(:moored | :perfect)
+}
+
+pub fn Entry.best_trial(self) -> Trial? {
+  claim (result is none) == @trials.is_empty()
+  claim if result is some(best) {
+    @trials.has(best) and every trial in @trials { trial.grip <= best.grip }
+  }
+
+  @trials.max_by(trial => trial.grip)
+}

@@ -13,3 +13,10 @@ test "a berth's standing is its best try, and a repeat isn't another try" {
   expect book.entry("dawn").has_held() and book.entry("dawn").best_trial() == strong
   expect book.entry("noon").trials == [weak]
 }
+
+test "a lower count of hints doesn't replace a higher one" {
+  var book = Logbook {}
+  book.note_hints("dawn", 3)
+  book.note_hints("dawn", 1)
+  expect book.entry("dawn").hints == 3 and book.entry("noon").hints == 0
+}

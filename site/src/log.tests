@@ -1,0 +1,74 @@
+import test_tabs { BrowserTab, css, open_tab }
+
+import ./helpers { open_today, text_at }
+
+with test_tabs
+
+// Players' browsers hold logs like this one, so the page has to go on reading it, names and all.
+const sample: Str = embed "log_sample.json"
+
+fn open_with_sample() -> BrowserTab {
+  tab = open_tab("/")
+  tab.store(:local, "logbook", sample)
+  tab.reload()
+  tab
+}
+
+// The medal beside each lesson or sailing.
+fn medals_in(tab: BrowserTab) -> List<Text> {
+  List.filled_by(tab.count(css(".segmented button")), i => {
+    medal = css(".segmented button:nth-of-type({i + 1}) .medal")
+    if tab.count(medal) == 0 { "none" } else { tab.attribute(medal, "aria-label") else "unnamed" }
+  })
+}
+
+test "a log that was saved earlier gives its medals, hints and tries" {
+  tab = open_with_sample()
+  expect text_at(tab, ".segmented [aria-pressed=true]") == "Night"
+  expect medals_in(tab) == ["perfect", "perfect", "moored"]
+  expect text_at(tab, ".tries .hint") == "The bosun would begin with ALOFT WADE."
+  expect tab.texts(css(".tries .grip")) == ["grip 11", "grip 14", "grip 10"]
+  expect tab.texts(css(".tries .actions button")) == ["Ask for another word", "Copy results"]
+
+  // There's nothing left to ask the bosun once he's been matched.
+  tab.click(css(".segmented button", text: "Dawn"))
+  expect tab.texts(css(".tries .actions button")) == ["Copy results", "On to noon"]
+  tab.click("On to noon")
+  expect tab.texts(css(".tries .actions button")) == ["Copy results", "On to night"]
+
+  tab.click("Lessons")
+  expect tab.is_visible("Nested loops slip")
+  expect medals_in(tab) == ["perfect", "none", "none", "none"]
+}
+
+test "the copied results have each sailing's best try, wherever it comes in the log" {
+  tab = open_with_sample()
+  tab.click("Copy results")
+  expect tab.copied() == """
+    A Hitch in the Word, 2027-03-01
+    Dawn: ⭐ grip 6, 3 tries
+    Noon: ⭐ grip 10, 1 try, 3 hints
+    Night: ⚓ grip 14, 3 tries, 2 hints
+    """
+}
+
+test "the tide table has each day's own medals, and opens a day at its first sailing to moor" {
+  tab = open_with_sample()
+  tab.click("Tide table")
+  expect tab.count(css(".day .medal")) == 4 and tab.count(css(".day:nth-of-type(5) .perfect")) == 1
+  expect tab.count(css(".day[aria-current] .medal")) == 3
+  expect tab.count(css(".day[aria-current] .perfect")) == 2
+  tab.click("Feb 6, 2027: Spring tide, 1 of 3 moored")
+  expect text_at(tab, ".segmented [aria-pressed=true]") == "Dawn"
+  expect medals_in(tab) == ["none", "perfect", "none"]
+}
+
+test "a tab that hasn't heard of another's hints and tries doesn't take them back" {
+  tab = open_today()
+  tab.click("Night")
+  tab.store(:local, "logbook", sample, is_heard: false)
+  tab.click("Ask the bosun")
+  tab.reload()
+  expect text_at(tab, ".tries .hint") == "The bosun would begin with ALOFT WADE."
+  expect tab.count(css(".tries li")) == 3
+}

@@ -2,7 +2,9 @@
 import ./loops { alternating_pairs, grip, pair_off }
 
 // What a deckhand has to work with. The rope's length is the number of letters that fit on it.
+// A locker's words have only the letters a to z, since nothing else is drawn on the rope.
 pub data Gear { locker: List<Text>, rope_length: Size }
+  where locker.all(word => word.bytes.all(letter => letter is 'a'..='z'))
 
 pub type Problem =
   | no_words
@@ -11,14 +13,30 @@ pub type Problem =
   | too_long(extra_letters: Int)
   | not_letters
 
-// Takes what was typed apart into words. Case doesn't matter, and punctuation counts as a space.
+// Takes what was typed apart into words. Case doesn't matter, and , . ; : ! ? and - count as
+// spaces.
 pub fn words_in(typed: Str) -> List<Text> {
+  claim result.map(word => word.bytes)
+    == with_plain_spaces(typed.lower_ascii().char_list()).word_list()
+
   var plain = ""
   for char in typed.lower_ascii().chars {
-    plain.push_char(if char.is_space() or ",.;:!?-".chars.has(char) { ' ' } else { char })
+    invariant plain.bytes + with_plain_spaces(_rest.char_list())
+      == with_plain_spaces(typed.lower_ascii().char_list())
+
+    is_mark = char is ',' | '.' | ';' | ':' | '!' | '?' | '-'
+    plain.push_char(if char.is_space() or is_mark { ' ' } else { char })
   }
 
   plain.words().list().map(word => Text(word))
+}
+
+spec fn with_plain_spaces(chars: [Char]) -> [u8] {
+  chars.flat_map(char => if is_a_gap(char) { [' '] } else { "{char}".bytes })
+}
+
+spec fn is_a_gap(char: Char) -> Bool {
+  char.is_space() or char is ',' | '.' | ';' | ':' | '!' | '?' | '-'
 }
 
 // The letters that lie along the rope. The spaces between words take up none of it.
@@ -34,6 +52,9 @@ pub spec fn rope_for(words: [Text]) -> Int { words.sum(word => word.size) }
 
 // What goes on the rope while a phrase is being typed, when it may be too long or not all letters.
 pub fn letters_that_fit(words: [Text], rope_length: Size) -> List<u8> {
+  spec typed = letters_of(words).bytes.filter(letter => 'a' <= letter <= 'z')
+  claim result.is_prefix_of(typed) and result.size == min(typed.size, rope_length)
+
   letters = letters_of(words).bytes.filter(letter => letter is 'a'..='z')
   letters[..min(letters.size, rope_length)]
 }
@@ -58,6 +79,21 @@ pub spec fn Gear.allows(self, words: [Text]) -> Bool {
 pub fn Gear.problem_with(self, words: [Text]) -> Problem? {
   claim (result is none) == @allows(words)
 
+  // The letters that are drawn on the rope are the letters that are judged.
+  claim if result is none {
+    letters_that_fit(words, @rope_length) == letters_of(words).bytes
+  }
+
+  // A deckhand is never told of a mistake that they haven't made.
+  claim match result {
+    none => true
+    some(:no_words) => words.is_empty()
+    some(:not_in_locker(word)) => words.has(word) and not @locker.has(word)
+    some(:used_twice(word)) => words.count_of(word) >= 2
+    some(:too_long(extra)) => extra > 0 and rope_for(words) == @rope_length + extra
+    some(:not_letters) => false
+  }
+
   if words.is_empty() { return :no_words }
   for at, word in words {
     if not @locker.has(word) { return :not_in_locker(word) }
@@ -70,6 +106,13 @@ pub fn Gear.problem_with(self, words: [Text]) -> Problem? {
 
 // The practice rope has no locker, so any letters will do if they fit.
 pub fn practice_problem(words: [Text], rope_length: Size) -> Problem? {
+  claim (result is none)
+    == (1 <= rope_for(words) <= rope_length
+      and every letter in letters_of(words).bytes { 'a' <= letter <= 'z' })
+  claim if result is none {
+    letters_that_fit(words, rope_length) == letters_of(words).bytes
+  }
+
   letters = letters_of(words)
   if letters.is_empty() { return :no_words }
   if letters.bytes.any(letter => letter is not 'a'..='z') { return :not_letters }
@@ -79,13 +122,32 @@ pub fn practice_problem(words: [Text], rope_length: Size) -> Problem? {
 // The phrase with a word from the locker added to its end, or taken out if it's already there. To
 // make room, words come off the end. Any half-typed or unknown words are dropped.
 pub fn Gear.toggled(self, words: [Text], word: Str) -> List<Text> {
-  var others = words.filter(other => other != word and @locker.has(other))
-  if words.has(word) { return others }
-  while not others.is_empty() and not @has_room(others, word) { _ = others.pop() }
+  claim result.has(word) != words.has(word)
+  claim every other in result { other == word or words.has(other) }
 
+  // Someone who only picks words never ends up with a phrase that may not be tied.
+  claim if (words.is_empty() or @allows(words))
+      and @locker.has(word)
+      and word.size <= @rope_length {
+    result.is_empty() or @allows(result)
+  }
+
+  var others = words.filter(other => other != word and @locker.has(other))
+  prove if @allows(words) { others.all_distinct(it => it) }
+  if words.has(word) { return others }
+  while not others.is_empty() and not @has_room(others, word) {
+    invariant if @allows(words) { others.all_distinct(it => it) }
+
+    _ = others.pop()
+  }
+
+  prove not others.has(word)
+  prove if @allows(words) { (others + [Text(word)]).all_distinct(it => it) }
   others + [Text(word)]
 }
 
 pub fn Gear.has_room(self, words: [Text], word: Str) -> Bool {
+  claim result == (rope_for(words.filter(other => @locker.has(other))) + word.size <= @rope_length)
+
   letters_of(words.filter(other => @locker.has(other))).size + word.size <= @rope_length
 }

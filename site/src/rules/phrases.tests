@@ -2,6 +2,14 @@ expect words_in("") == []
 expect words_in("  Port,   STORM! ") == ["port", "storm"]
 expect words_in("café 9") == ["café", "9"]
 
+test "a space or a mark parts two words, and leaves nothing behind" {
+  gap = each(" ", "\t", "\n", "\u{a0}", "\u{3000}", ",", ".", ";", ":", "!", "?", "-")
+  expect words_in("port{gap}storm") == ["port", "storm"]
+  expect words_in("{gap}Port {gap}{gap}STORM{gap}") == ["port", "storm"]
+}
+
+expect words_in("o'er/under") == ["o'er/under"]
+
 expect letters_of(["port", "storm"]) == "portstorm"
 expect letters_that_fit(["port", "storm"], 6) == "portst".bytes
 expect letters_that_fit(["café", "9", "o'er"], 9) == "cafoer".bytes
@@ -30,3 +38,8 @@ test "a word is toggled onto the end of a phrase, and out of any part of it" {
   expect gear.toggled(["port", "sea"], "storm") == ["storm"]
   expect gear.has_room(["sea", "sto"], "storm") and not gear.has_room(["port"], "storm")
 }
+
+expect practice_problem([], 4) == :no_words
+expect practice_problem(["az", "za"], 4) is none
+expect practice_problem(["az", "zaz"], 4) == :too_long(1)
+expect practice_problem(["o'er"], 4) == :not_letters

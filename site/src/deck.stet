@@ -30,6 +30,9 @@ pub live problem: Problem? = match @berth {
   none => phrases.practice_problem(@words, practice_length)
 }
 
+// What may be pulled is all on the rope.
+tested claim if @problem is none { @letters == phrases.letters_of(@words).bytes }
+
 // A newcomer starts with the lessons, and anyone else with today's tide.
 fn first_job() -> Job {
   if log.is_apprentice() and lesson_to_do() is some(lesson) { return :lesson(lesson) }

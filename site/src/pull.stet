@@ -37,6 +37,16 @@ pub live tally: Int? = match @step {
   else => none
 }
 
+// A pull is about the phrase and the berth that are showing, and never ones that have been changed.
+tested claim @step == :tying or deck.problem is none
+
+tested claim if @step is :over(total, ending) {
+  total == grip(deck.loops) and ending == deck.berth?.try_phrase(deck.words)?.outcome
+}
+
+// The loops that are still drawn have all of the grip, at every moment.
+tested claim grip(@remaining) == grip(deck.loops)
+
 pub action begin() {
   skip if running
 

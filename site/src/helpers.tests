@@ -28,3 +28,21 @@ pub fn text_at(tab: BrowserTab, selector: Str) -> Text {
   [text] = tab.texts(css(selector)) else panic("{selector} doesn't match just one element")
   text
 }
+
+// An attribute of each element that this selector matches, in the page's order.
+pub fn attributes_at(tab: BrowserTab, selector: Str, name: Str) -> List<Text> {
+  List.filled_by(tab.count(css(selector)), i => {
+    tab.attribute(css(":nth-child({i + 1} of {selector})"), name) else panic("{selector} has no {name}")
+  })
+}
+
+// The numbers in an SVG path or transform.
+pub fn numbers_in(written: Str) -> List<F64> {
+  var spaced = ""
+  for char in written.chars {
+    if char == '-' { spaced.push(' ') }
+    spaced.push_char(if char is '0'..='9' | '.' | '-' { char } else { ' ' })
+  }
+
+  spaced.words().list().map(word => word.to_float() else panic("{word} isn't a number"))
+}

@@ -48,3 +48,19 @@ test "the night sky has that day's moon" {
   expect tab.attribute(css(".night .moon path"), "d")
     == "M0 -26A26 26 0 0 0 0 26A3.26 26 0 0 1 0 -26Z"
 }
+
+test "each sailing has its own sky, and an earlier night has its own moon" {
+  tab = open_today()
+  for sailing in ["Dawn", "Noon", "Night"] {
+    tab.click(sailing)
+    expect tab.attribute(css("#harbor"), "class") == sailing.lower_ascii()
+  }
+
+  // It was near its first quarter on February 13, so a little under half is lit, on the right.
+  tab.click("Tide table")
+  tab.click(css(".day:nth-of-type(12)"))
+  tab.click("Night")
+  expect tab.is_visible("Saturday, February 13, 2027")
+  expect tab.attribute(css(".night .moon path"), "d")
+    == "M0 -26A26 26 0 0 1 0 26A3.26 26 0 0 0 0 -26Z"
+}

@@ -23,6 +23,22 @@ test "the table has four weeks up to today, with what was moored" {
   expect tab.count(css(".day")) == 0
 }
 
+test "each day has its own moon, and water as high as its own tide" {
+  tab = open_today()
+  tab.click("Tide table")
+
+  // These are February 6, 13 and 20, and March 1, whose tides are 83%, 57%, 81% and 57%.
+  for (box, phase, height) in [(5, 99, 81), (12, 23, 29), (19, 47, 77), (28, 77, 29)] {
+    day = ".day:nth-of-type({box})"
+    expect tab.attribute(css("{day} > svg path"), "d") == lit_side(phase, 8.0)
+    expect tab.attribute(css("{day} .water"), "style") == "height: {height}%;"
+  }
+
+  // The two medals differ in shape, and not just in color.
+  expect tab.attribute(css("footer .perfect path"), "d")
+    != tab.attribute(css("footer .medal:not(.perfect) path"), "d")
+}
+
 // There's an eclipse of the sun on February 6, 2027, so the moon is new.
 test "an earlier day can be played, and there's a way back to today" {
   tab = open_today()

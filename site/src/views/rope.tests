@@ -1,0 +1,92 @@
+import test_tabs { BrowserTab, css, role, wait }
+
+import ../helpers { attributes_at, numbers_in, open_practice, open_today, report_of, try_out }
+import ../shapes/points { point }
+
+with test_tabs
+
+// The first and the last point of a path. For a transform, they're both where it moves things to.
+fn ends_of(written: Str) -> (Point, Point) {
+  numbers = numbers_in(written)
+  (point(numbers[0], numbers[1]), point(numbers[numbers.size - 2], numbers[numbers.size - 1]))
+}
+
+fn places_of(tab: BrowserTab, selector: Str) -> List<Point> {
+  attributes_at(tab, selector, "transform").map(moved => ends_of(moved).0)
+}
+
+// The places of the two letters that each of these pinches joins.
+fn joined_by(tab: BrowserTab, selector: Str) -> List<(Int, Int)> {
+  beads = places_of(tab, ".bead")
+  attributes_at(tab, selector, "d").map(path => {
+    (from, to) = ends_of(path)
+    (place_among(beads, from), place_among(beads, to))
+  })
+}
+
+fn place_among(beads: [Point], at: Point) -> Int { beads.find(at) else panic("no letter is there") }
+
+const bollard = point(70.0, 384.0)
+
+test "the rope runs unbroken from the bollard, through each letter in turn, to the ferry" {
+  (section, phrase) = each(
+    ("Lessons", "onion"),
+    ("Today’s tide", "hoist honest"),
+    ("Practice", "honest sheet and hoists"),
+  )
+
+  tab = open_today()
+  tab.set_frame_rate(4)
+  tab.click(section)
+  tab.type("Your phrase", phrase)
+  wait(3s)
+  stops = [bollard] + places_of(tab, ".bead") + places_of(tab, ".ferry")
+  spans = attributes_at(tab, ".hemp", "d").map(path => ends_of(path))
+  expect spans.size == stops.size - 1
+  for i in 1..stops.size { expect spans.has((stops[i - 1], stops[i])) }
+}
+
+test "the loop that's said to run out is the one that goes, on the rope and on the chart" {
+  tab = open_practice()
+  tab.set_frame_rate(4)
+  tab.type("Your phrase", "aa onion ee")
+  wait(3s)
+  a = (0, 1)
+  o = (2, 5)
+  n = (3, 6)
+  e = (7, 8)
+  expect joined_by(tab, ".pinch") == [a, o, n, e]
+  tab.press("enter")
+  wait(1s)
+  expect report_of(tab).starts_with("The E loop") and joined_by(tab, ".slipping") == [e]
+  wait(900ms)
+  expect report_of(tab).starts_with("The A loop") and joined_by(tab, ".slipping") == [a]
+  expect joined_by(tab, ".pinch") == [a, o, n]
+  expect attributes_at(tab, ".gone", "class") == ["bracket twine-3 gone"]
+  wait(3s)
+  expect joined_by(tab, ".pinch") == [o, n]
+  expect attributes_at(tab, ".gone", "class") == ["bracket twine-0 gone", "bracket twine-3 gone"]
+  expect tab.is_visible(role(:img, "A rope with 2 loops, from the quay to a ferry"))
+}
+
+test "a rope that holds stays on the bollard, and one that doesn't goes off with the ferry" {
+  tab = open_today()
+  try_out(tab, "honest sheet")
+  expect ends_of(attributes_at(tab, ".hemp", "d")[0]).0 == bollard and tab.count(css(".pinch")) == 4
+  moored_at = places_of(tab, ".ferry")[0]
+
+  try_out(tab, "bait bitter")
+  expect ends_of(attributes_at(tab, ".hemp", "d")[0]).0.x > bollard.x + 100.0
+  expect places_of(tab, ".ferry")[0].x > moored_at.x + 100.0 and tab.count(css(".pinch")) == 0
+  expect tab.is_visible(role(:img, "A ferry drifts away, trailing her rope"))
+}
+
+test "pointing at a letter on the rope dims just the loops that its own doesn't grip" {
+  tab = open_practice()
+  tab.set_frame_rate(4)
+  tab.type("Your phrase", "honest sheet oo")
+  wait(3s)
+  tab.hover(css(":nth-child(5 of .bead)"))
+  expect report_of(tab) == "The S loop grips T."
+  expect joined_by(tab, ".pinch.aside") == [(0, 7), (3, 8), (1, 11)]
+}

@@ -3,6 +3,8 @@ import widgets/tabs
 import widgets/toasts
 
 import ./deck
+import ./log
+import ./rules/berth { Berth }
 import ./sound
 import ./today
 import ./views/chart { Chart }
@@ -11,6 +13,9 @@ import ./views/orders { Orders }
 import ./views/phrase_form { PhraseForm }
 import ./views/tries { Tries }
 import ./views/word_order { WordOrder }
+
+// The page logs no try that a berth hasn't judged.
+claim before log.record(_, trial) { Berth.try_phrase returned some(trial) }
 
 table Section | title: Str {
   lessons     | "Lessons"

@@ -32,7 +32,8 @@ pub fn text_at(tab: BrowserTab, selector: Str) -> Text {
 // An attribute of each element that this selector matches, in the page's order.
 pub fn attributes_at(tab: BrowserTab, selector: Str, name: Str) -> List<Text> {
   List.filled_by(tab.count(css(selector)), i => {
-    tab.attribute(css(":nth-child({i + 1} of {selector})"), name) else panic("{selector} has no {name}")
+    tab.attribute(css(":nth-child({i + 1} of {selector})"), name)
+      else panic("{selector} has no {name}")
   })
 }
 

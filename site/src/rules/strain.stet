@@ -2,7 +2,11 @@
 import ./loops { Loop, alternating_pairs, are_in_closing_order, interlock }
 
 // A loop is loose if it grips no other.
-pub fn is_loose(one: Loop, all: [Loop]) -> Bool { not all.any(other => interlock(one, other)) }
+pub fn is_loose(one: Loop, all: [Loop]) -> Bool {
+  claim result == every other in all { not interlock(one, other) }
+
+  not all.any(other => interlock(one, other))
+}
 
 // The loose loops, in the order that they run out. The one that's nearest the ferry goes first.
 pub fn running_order(all: [Loop]) -> List<Loop> {

@@ -1,7 +1,7 @@
 // The chart shows the rope pulled straight, with a bracket over each loop. A bracket stands higher
 // than every shorter one that it overlaps, so two brackets cross only if their loops interlock, and
 // then just once.
-import ../rules/loops { Grip, Loop, grips_among }
+import ../rules/loops { Grip, Loop, alternating_pairs, grips_among }
 
 // Where the leg of one bracket passes through the top of a lower one.
 pub data Crossing { place: Size, level: Int }
@@ -26,6 +26,8 @@ pub fn levels_of(loops: [Loop]) -> List<Int> {
 
 // There's one crossing for each grip, in the order of `grips_among`.
 pub fn crossings_of(loops: [Loop]) -> List<Crossing> {
+  claim result.size == alternating_pairs(loops)
+
   levels = levels_of(loops)
   grips_among(loops).map(grip => crossing_for(grip, loops, levels))
 }

@@ -1,6 +1,6 @@
 import test_tabs { BrowserTab, css, wait }
 
-import ../helpers { open_today, text_at, try_out }
+import ../helpers { open_today, report_of, text_at, try_out }
 
 with test_tabs
 
@@ -93,4 +93,33 @@ test "the day's results are copied, with each sailing's best grip, tries and hin
     Night: not tried
     """
   expect tab.is_visible("The day’s results are copied. They give no words away.")
+}
+
+// Tonight's tide demands 10, and the bosun gets 16.
+test "a night's tries are each judged and logged, and a later, worse one doesn't cost the star" {
+  set_time_limit(120s)
+  tab = open_today()
+  tab.click("Night")
+  for (phrase, verdict) in [
+    ("aloft wade last", "Adrift! A grip of 3 is 7 short of the tide."),
+    ("aloft last wade rower", "Made fast! A grip of 10 holds. The bosun can get 16."),
+    ("aloft wake last rower", "A perfect hitch! A grip of 16 holds, and matches the bosun."),
+    ("wade last rower aloft", "Made fast! A grip of 14 holds. The bosun can get 16."),
+  ] {
+    try_out(tab, phrase)
+    expect report_of(tab) == verdict
+  }
+
+  // The tries outlast a reload, and the phrase that's being typed doesn't.
+  tab.reload()
+  tab.click(css(".segmented button", text: "Night"))
+  expect tries_in(tab) == [
+    "WADE LAST ROWER ALOFT, grip 14",
+    "ALOFT WAKE LAST ROWER, grip 16",
+    "ALOFT LAST WADE ROWER, grip 10",
+    "ALOFT WADE LAST, grip 3",
+  ]
+
+  expect tab.attribute(css(".segmented .medal"), "aria-label") == "perfect"
+  expect tab.value("Your phrase") == ""
 }

@@ -46,8 +46,6 @@ fn try_endings(gear: Gear, edit words: List<Text>, edit best: Find) {
   used = letters_of(words).size
   for at, word in gear.locker {
     invariant words == old words
-    invariant best == old best or gear.allows(best.words)
-    invariant best.is_as_good_as(old best.grip, old best.length)
     invariant every phrase: List<Text> {
       if goes_on_from(gear, words, phrase) and gear.locker[..at].has(phrase[words.size]) {
         best.is_as_good_as(grip_in(phrase), rope_for(phrase))

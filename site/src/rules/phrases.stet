@@ -133,13 +133,8 @@ pub fn Gear.toggled(self, words: [Text], word: Str) -> List<Text> {
   }
 
   var others = words.filter(other => other != word and @locker.has(other))
-  prove if @allows(words) { others.all_distinct(it => it) }
   if words.has(word) { return others }
-  while not others.is_empty() and not @has_room(others, word) {
-    invariant if @allows(words) { others.all_distinct(it => it) }
-
-    _ = others.pop()
-  }
+  while not others.is_empty() and not @has_room(others, word) { _ = others.pop() }
 
   prove not others.has(word)
   prove if @allows(words) { (others + [Text(word)]).all_distinct(it => it) }

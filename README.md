@@ -35,39 +35,58 @@ Where the brief was silent:
 - Each sailing has a locker of 8, 10 or 12 words, drawn from 577 built-in ones, and each may be used
   once. With a whole dictionary, PLANT PLANTS would be the answer to everything.
 - Spaces take up no rope, and a phrase needn't fill it. The lessons have a few words of their own.
+- The case of A to Z doesn't matter, and the marks `, . ; : ! ? -` count as spaces. Any other mark is
+  part of a word, so that word can't be tied.
 - The known phrase is the bosun's, which is the best that the locker allows. A day's tide demands from
   55% of its grip at the moon's quarters to 85% at the new and the full moon, rounded up.
 - The date is the player's own, and everyone gets the same lockers for a date. Changing words.txt
   changes every day's lockers, including past ones.
-- A loop is loose if it grips no other. Loose loops run out from the ferry's end.
+- A loop is loose if it grips no other. Loose loops run out from the ferry's end, each going by its
+  letter that's nearer the ferry.
 - There's no limit on tries. The same phrase counts once, and a pull that's interrupted by a change of
   phrase or sailing doesn't count. Tries and hints are saved in the browser. A half-typed phrase isn't.
+- A try or a hint that's been logged stays logged, so a later, worse try never costs a medal.
 
 ## What's proved
 
-These hold for every input, in each call that returns. The claims are in site/src/rules.
+These hold for every input, in each call that returns. Nothing proves that a call doesn't panic, or
+that it ends. The claims are in site/src/rules, apart from the two that name another file.
 
-- The loops are exactly the first and second of each letter, the third and fourth, and so on, and no
-  two share a letter.
-- Grip counts each pair of loops whose ends alternate, once. Loops that are nested or side by side
-  never count.
-- The loops that run out are exactly those that grip no other, the rest remain, and the grip of the
-  rest is the grip of the whole.
-- A phrase can be tried against a tide exactly when it isn't empty, its words are in the locker, none
-  is used twice, and it fits the rope. It holds exactly when the remaining grip meets the demand.
-- Every tide demands at least 1, and no more than the grip of a known phrase that may be tied on that
-  rope. So every sailing and lesson can be won. The bosun's search isn't trusted for this: its answer is
-  checked each time that a tide is set.
-- A berth's medal is the best outcome among its logged tries.
+| Proved | Where the proof stops |
+|-|-|
+| The loops are exactly the first and second of each letter, the third and fourth, and so on, and no two share a letter. | |
+| Grip counts each pair of loops whose ends alternate, once. Loops that are nested or side by side never count. The list of grips has each such pair just once, and the chart is given that many dots (shapes/brackets.stet). | Where the dots go is only tested. |
+| The loops that run out are exactly those that grip no other. Each goes once, from the ferry's end. The rest remain, and have the grip of the whole. | Showing that, step by step, is only tested. |
+| Typed text is split into words at spaces and the seven marks, with A to Z made small and nothing else changed. The rope's letters are those words, end to end. | What counts as a space is Stet's `Char.is_space`. |
+| A phrase can be tried against a tide exactly when it isn't empty, its words are in the locker, none is used twice, and it fits the rope. The practice rope takes any letters from A to Z that fit. A problem that's found with a phrase at a berth is a real one. | The advice's wording is only tested. |
+| For a phrase that may be tied, the letters worked out for drawing are the letters that are judged. | This needs a locker's words to be plain letters, which is checked each time that one is stocked. That the page draws those letters is only tested. |
+| A phrase holds exactly when its remaining grip meets the demand, and is perfect exactly when it equals the bosun's. | The words of the verdict are only tested. |
+| No phrase that may be tied has more grip than the bosun's, or as much from less rope. | |
+| Every tide demands at least 1, and no more than the grip of the bosun's phrase, which may be tied on that rope. So every sailing and lesson can be won. A locker is turned down as a berth only if no phrase from it grips. | That a good enough locker is found for every day is only tested. |
+| A sailing has its own length of rope and only built-in words. It demands that day's share of the bosun's grip, rounded up. The share is 55% at the quarters, and rises to 85% at the new and the full moon. | The moon's phase on a date, and the sizes of the lockers, are only tested. |
+| Picking a word that fits the rope puts it in or takes it out, and never turns a phrase that may be tied into one that may not, unless it leaves it empty. | Which words come off to make room is only tested. |
+| No method of the logbook loses or changes a try, or lowers a count of hints. Logging at one berth leaves the others alone, and the same try isn't logged twice. A berth's medal is the best outcome among its tries. | Saving is only tested, and so is each berth's having a name of its own. The browser can lose a save if two tabs make one within a few milliseconds. |
+| The page logs only tries that a berth has judged (app.stet). | It rests on Stet's experimental model of pages. That it's the berth on show is only tested. |
+
+## What's checked as it runs
+
+The page panics if a locker has a word that isn't plain letters, if a lesson's locker has no grip in
+it, or if a rope is laid out with more letters than it has room for. A saved log that can't be read is
+set aside, and the game starts with an empty one. One that can be read is believed, and its tries
+aren't judged again.
 
 ## What's only tested
 
-- That the bosun's phrase is the best there is, and that a locker is found for every day. The tests
-  try a month of days and a few distant ones.
-- Splitting typed text into words, and joining those into the letters on the rope.
-- The moon's phase, the order in which loose loops run out, and saving and sharing the log.
-- All that's drawn. Generated tangles have to stay in the picture, with pinched letters touching and
-  no letter hiding another, and the chart has to have a dot just where two brackets cross.
+- That a locker is found for every day. The tests try a month of days and a few distant ones. They pin
+  the word list, one locker and another day's best phrases, since a change there changes past days.
+- The moon's phase, against eclipses from 1919 to 2186, and the names of the tides.
+- That a pull is about the phrase and the berth on show, and that the loops still drawn have all of the
+  grip. These are `tested claim`s in deck.stet and pull.stet, tried after each event of every page test.
+- Saving and sharing the log. site/src/log_sample.json is a log as players' browsers hold it.
+- All that's drawn. Generated tangles, on each length of rope and at each stage of a pull, have to stay
+  in the picture, with pinched letters touching and no letter hiding another. The rope, its pinches,
+  the chart's brackets and dots, the moons and the tide table's water are read back from the page.
+  Nothing checks the scenery, or how the style sheets make it all look.
 - The page itself: typing, picking, dragging, interrupted pulls, reloads, two tabs, midnight and
   phones. A test plays the sounds, but nothing checks how they sound.
 

@@ -3,7 +3,7 @@ import json { Json }
 
 import ./bosun
 import ./loops { alternating_pairs, pair_off }
-import ./phrases { Gear, grip_in, grip_of, letters_of }
+import ./phrases { Gear, grip_in, grip_of, letters_of, rope_for }
 import ./strain { remainder }
 
 // How hard a tide runs, as a percentage of the known phrase's grip.
@@ -23,6 +23,10 @@ pub type Berth {
   // What the page calls the bosun's best can't be beaten.
   claim every words: List<Text> {
     if @gear.allows(words) { grip_in(words) <= @best_grip }
+  }
+  // Nor can it be matched with less rope.
+  claim every words: List<Text> {
+    if @gear.allows(words) and grip_in(words) == @best_grip { rope_for(@known) <= rope_for(words) }
   }
 
 // Whether the demand is this percentage of the best grip, rounded up.

@@ -33,7 +33,8 @@ From the brief:
 Where the brief was silent:
 
 - Each sailing has a locker of 8, 10 or 12 words, drawn from 577 built-in ones, and each may be used
-  once. With a whole dictionary, PLANT PLANTS would be the answer to everything.
+  once. With a whole dictionary, PLANT PLANTS would be the answer to everything. A locker is
+  drawn again until it allows a grip of at least 5, 8 or 15.
 - Spaces take up no rope, and a phrase needn't fill it. The lessons have a few words of their own.
 - The case of A to Z doesn't matter, and the marks `, . ; : ! ? -` count as spaces. Any other mark is
   part of a word, so that word can't be tied.
@@ -62,11 +63,11 @@ that it ends. The claims are in site/src/rules, apart from the two that name ano
 | For a phrase that may be tied, the letters worked out for drawing are the letters that are judged. | This needs a locker's words to be plain letters, which is checked each time that one is stocked. That the page draws those letters is only tested. |
 | A phrase holds exactly when its remaining grip meets the demand, and is perfect exactly when it equals the bosun's. | The words of the verdict are only tested. |
 | No phrase that may be tied has more grip than the bosun's, or as much from less rope. | |
-| Every tide demands at least 1, and no more than the grip of the bosun's phrase, which may be tied on that rope. So every sailing and lesson can be won. A locker is turned down as a berth only if no phrase from it grips. | That a good enough locker is found for every day is only tested. |
-| A sailing has its own length of rope and only built-in words. It demands that day's share of the bosun's grip, rounded up. The share is 55% at the quarters, and rises to 85% at the new and the full moon. | The moon's phase on a date, and the sizes of the lockers, are only tested. |
-| Picking a word that fits the rope puts it in or takes it out, and never turns a phrase that may be tied into one that may not, unless it leaves it empty. | Which words come off to make room is only tested. |
+| Every tide demands at least 1, and no more than the grip of the bosun's phrase, which may be tied on that rope. So every sailing and lesson can be won. Any locker that has a phrase with some grip makes a berth. | That a good enough locker is found for every day is only tested. |
+| A sailing has its own length of rope, only built-in words, and enough grip in its locker. It demands that day's share of the bosun's grip, rounded up. The share is 55% at the quarters, and rises to 85% at the new and the full moon. | The moon's phase on a date, the figures for each sailing and the size of its locker are only tested. |
+| Picking a locker's word that fits the rope puts it in or takes it out, and never turns a phrase that may be tied into one that may not, unless it leaves it empty. | Which words come off to make room is only tested. |
 | No method of the logbook loses or changes a try, or lowers a count of hints. Logging at one berth leaves the others alone, and the same try isn't logged twice. A berth's medal is the best outcome among its tries. | Saving is only tested, and so is each berth's having a name of its own. The browser can lose a save if two tabs make one within a few milliseconds. |
-| The page logs only tries that a berth has judged (app.stet). | It rests on Stet's experimental model of pages. That it's the berth on show is only tested. |
+| The page logs only tries that a berth has judged (app.stet). | It covers `log.record`, which is the one way to log a try today, and rests on Stet's experimental model of pages. That it's the berth on show is only tested. |
 
 ## What's checked as it runs
 
@@ -81,7 +82,7 @@ aren't judged again.
   the word list, one locker and another day's best phrases, since a change there changes past days.
 - The moon's phase, against eclipses from 1919 to 2186, and the names of the tides.
 - That a pull is about the phrase and the berth on show, and that the loops still drawn have all of the
-  grip. These are `tested claim`s in deck.stet and pull.stet, tried after each event of every page test.
+  grip. These are `tested claim`s in deck.stet and pull.stet, tried after each event in the page tests.
 - Saving and sharing the log. site/src/log_sample.json is a log as players' browsers hold it.
 - All that's drawn. Generated tangles, on each length of rope and at each stage of a pull, have to stay
   in the picture, with pinched letters touching and no letter hiding another. The rope, its pinches,

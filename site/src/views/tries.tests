@@ -36,6 +36,17 @@ test "a pull that's called off isn't logged, here or at the next berth" {
   expect tries_in(tab) == []
 }
 
+test "a space that's typed during a pull doesn't cost the try" {
+  tab = open_today()
+  tab.set_frame_rate(4)
+  tab.type("Your phrase", "hoist honest")
+  tab.press("enter")
+  wait(1s)
+  tab.press("space")
+  wait(10s)
+  expect tries_in(tab) == ["HOIST HONEST, grip 6"]
+}
+
 test "after a reload, the page opens at the first sailing that's still to moor" {
   tab = open_today()
   try_out(tab, "hoist honest")

@@ -1,3 +1,4 @@
+import sim
 import test_tabs { BrowserTab, css, wait }
 
 import ../helpers { open_today, report_of, text_at, try_out }
@@ -45,6 +46,43 @@ test "a space that's typed during a pull doesn't cost the try" {
   tab.press("space")
   wait(10s)
   expect tries_in(tab) == ["HOIST HONEST, grip 6"]
+}
+
+type Fidget = space | full_stop | letter | backspace | pick | tie_again | sailing | section | enter
+
+fn fidget(tab: BrowserTab, how: Fidget) {
+  match how {
+    :space => tab.press_in("Your phrase", "space")
+    :full_stop => tab.press_in("Your phrase", ".")
+    :letter => tab.press_in("Your phrase", "s")
+    :backspace => tab.press_in("Your phrase", "backspace")
+    :pick => tab.click("sheet")
+    :tie_again => tab.click("Tie HOIST SHEET again")
+    :sailing => tab.click(css(".segmented button", text: "Dawn"))
+    :section => tab.click("Today’s tide")
+    :enter => tab.press_in("Your phrase", "enter")
+  }
+}
+
+// The pull takes a little over 3 seconds, and these moments fall in each of its stages.
+test "whatever is done during a pull, it reaches its verdict just if its words stayed as they were" (
+  fidgets: [Fidget; 2],
+) {
+  set_time_limit(120s)
+  tab = open_today()
+  try_out(tab, "hoist sheet")
+  tab.type("Your phrase", "Hoist, sheet ")
+  tab.press("enter")
+  wait(sim.one_of([100ms, 1s, 2s]))
+  var has_changed = false
+  for how in fidgets {
+    if has_changed { break }
+    fidget(tab, how)
+    has_changed = tab.texts(css(".word")) != ["HOIST", "SHEET"]
+  }
+
+  wait(6s)
+  expect report_of(tab).starts_with("Adrift!") == not has_changed
 }
 
 test "after a reload, the page opens at the first sailing that's still to moor" {

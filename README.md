@@ -44,8 +44,9 @@ Where the brief was silent:
   changes every day's lockers, including past ones.
 - A loop is loose if it grips no other. Loose loops run out from the ferry's end, each going by its
   letter that's nearer the ferry.
-- There's no limit on tries. The same phrase counts once, and a pull that's interrupted by a change of
-  phrase or sailing doesn't count. Tries and hints are saved in the browser. A half-typed phrase isn't.
+- There's no limit on tries. The same phrase counts once, and a pull doesn't count if its words or its
+  sailing are changed, or the page is left, before the verdict. Tries and hints are saved in the
+  browser. A half-typed phrase isn't.
 - A try or a hint that's been logged stays logged, so a later, worse try never costs a medal.
 
 ## What's proved

@@ -55,8 +55,9 @@ pub fn take_up(next: Job) {
   @job = next
 }
 
+// A pull goes on if only the spaces, marks or capitals have changed, since it's the same phrase.
 pub fn set_typed(text: Str) {
-  pull.call_off()
+  if not pull.is_under_way or phrases.words_in(text) != @words { pull.call_off() }
   @drafts[@job] = text
 }
 

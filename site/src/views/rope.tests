@@ -90,3 +90,15 @@ test "pointing at a letter on the rope dims just the loops that its own doesn't 
   expect report_of(tab) == "The S loop grips T."
   expect joined_by(tab, ".pinch.aside") == [(0, 7), (3, 8), (1, 11)]
 }
+
+// On a phone, this phrase's last letter settles where the rope's one spare place is.
+test "the dot for a spare place doesn't blot out a letter" {
+  tab = open_today()
+  tab.set_frame_rate(4)
+  tab.resize(390, 800)
+  tab.click("Noon")
+  tab.type("Your phrase", "knot briny delta")
+  wait(3s)
+  letter = tab.bounding_box(css(":nth-child(14 of .bead) text"))
+  expect tab.bounding_boxes(css(".bead ~ .spare")).all(dot => not dot.overlaps(letter))
+}

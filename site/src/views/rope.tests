@@ -102,3 +102,21 @@ test "the dot for a spare place doesn't blot out a letter" {
   letter = tab.bounding_box(css(":nth-child(14 of .bead) text"))
   expect tab.bounding_boxes(css(".bead ~ .spare")).all(dot => not dot.overlaps(letter))
 }
+
+// An SVG paints its parts in order, so this holds wherever the tangle puts them. tangle.tests keeps
+// the letters off each other, and a rope that's adrift is meant to sink into the waves.
+test "nothing but the waves is painted over the letters, at any stage of a pull" {
+  tab = open_today()
+  tab.set_frame_rate(2)
+  tab.click(each("Dawn", "Practice"))
+  tab.type("Your phrase", each("moon", "hoist sheet", "hoist honest"))
+  tab.hover(css(".chart g:nth-of-type(2)"))
+  expect tab.count(css(".trace")) == 1
+  on_top = css(".bead ~ :not(.bead), .rope ~ :not(.waves)")
+  expect tab.count(on_top) == 0
+  tab.press("enter")
+  for _ in 0..8 {
+    wait(500ms)
+    expect tab.count(css(".rope > .bead")) >= 4 and tab.count(on_top) == 0
+  }
+}

@@ -13,6 +13,10 @@ pub view RopeDrawing(chain: [Point], rope: Rope, is_tied: Bool) {
     for span in 0..=rope.length by 2 { <Span chain={chain} span={span}/> }
     for span in 1..=rope.length by 2 { <Span chain={chain} span={span}/> }
     if is_tied { <Turns at={chain[0]}/> }
+    for place in rope.letter_count..rope.length {
+      at = chain[point_of(place)]
+      <circle class="spare" cx={at.x} cy={at.y} r="5"/>
+    }
     for number, one in deck.loops key one.end {
       if tracing.traced == one and rope.loops.has(one) {
         <path class="trace twine-{number}" d={cord.center_line(chain, one.start + 1, one.end + 1)}/>
@@ -21,21 +25,17 @@ pub view RopeDrawing(chain: [Point], rope: Rope, is_tied: Bool) {
     for number, one in deck.loops key one.end {
       if rope.loops.has(one) { <Pinch chain={chain} one={one} number={number}/> }
     }
-    for place in 0..rope.length {
-      at = chain[point_of(place)]
-      if deck.letters.get(place) is some(letter) {
-        <g
-          class="bead"
-          on.pointerenter={tracing.point_at(place)}
-          on.pointerleave={tracing.point_at(none)}
-          transform="translate({at.written()})"
-        >
-          <circle r={bead_radius - 1.0}/>
-          <text y="6.5">{capital(letter)}</text>
-        </g>
-      } else {
-        <circle class="spare" cx={at.x} cy={at.y} r="5"/>
-      }
+    // The letters come last, so that nothing is painted over them.
+    for place, letter in deck.letters key place {
+      <g
+        class="bead"
+        on.pointerenter={tracing.point_at(place)}
+        on.pointerleave={tracing.point_at(none)}
+        transform="translate({chain[point_of(place)].written()})"
+      >
+        <circle r={bead_radius - 1.0}/>
+        <text y="6.5">{capital(letter)}</text>
+      </g>
     }
   </g>
 }

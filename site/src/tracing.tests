@@ -30,3 +30,15 @@ test "a traced loop may be loose, and may be typed away" {
   tab.press("n")
   expect report_of(tab) == "2 loops on the rope."
 }
+
+test "a loop can be traced with the keyboard alone" {
+  tab = open_practice()
+  tab.type("Your phrase", "onion")
+  var said = List<Text>()
+  for _ in 0..6 {
+    said.push(report_of(tab))
+    tab.press("shift+tab")
+  }
+
+  expect said.has("The O loop grips N.")
+}

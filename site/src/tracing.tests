@@ -1,6 +1,6 @@
-import test_tabs { css }
+import test_tabs { BrowserTab, css, wait }
 
-import ./helpers { open_practice, report_of }
+import ./helpers { attributes_at, open_practice, report_of }
 
 with test_tabs
 
@@ -41,4 +41,36 @@ test "a loop can be traced with the keyboard alone" {
   }
 
   expect said.has("The O loop grips N.")
+}
+
+// What the commentary says, and which loop is picked out on the rope.
+fn trace_shown(tab: BrowserTab) -> (Text, List<Text>) {
+  (report_of(tab), attributes_at(tab, ".trace", "class"))
+}
+
+test "the Tab key finds out just what the pointer does, before a pull and after it" {
+  set_time_limit(120s)
+  letters = each("old", "noonmurmuree", "bananabandana", "abcdefghijabcdefghij")
+  tab = open_practice()
+  tab.set_frame_rate(2)
+  tab.type("Your phrase", letters)
+  if each(false, true) {
+    tab.press("enter")
+    wait(8s)
+  }
+
+  var by_key = Set.of([trace_shown(tab)]), by_pointer = copy by_key
+  tab.focus("Sound")
+  while not tab.is_focused("Your phrase") {
+    tab.press("tab")
+    by_key.add(trace_shown(tab))
+  }
+
+  expect tab.count(css(".trace")) == 0
+  for place in 0..letters.size {
+    tab.hover(tile(place))
+    by_pointer.add(trace_shown(tab))
+  }
+
+  expect by_key == by_pointer and by_pointer.size == 1 + tab.count(css(".pinch"))
 }

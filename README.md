@@ -16,8 +16,8 @@ It's written in Stet, whose pages are experimental. It has been tried only in Ch
 - **Lessons** teach the rules on four small ropes. A newcomer starts there.
 - **Today's tide** has three sailings, with ropes of 11, 15 and 19 letters. Type words from the
   locker, or pick them, and drag them into another order. Then let the ferry pull.
-- The chart shows the same rope pulled straight, with a dot for each grip. Point at a letter to trace
-  its loop.
+- The chart shows the same rope pulled straight, with a dot for each grip. Point at a letter, or Tab
+  to it on the chart, to trace its loop.
 - Meeting the tide earns an anchor, and matching the bosun's best earns a star. The bosun will give
   that phrase away a word at a time.
 - The **tide table** opens any day of the last four weeks, and **Practice** takes any 20 letters.

@@ -3,14 +3,17 @@ import ./deck
 import ./pull
 import ./rules/loops { Loop, interlock }
 
-// The place of the letter that's under the pointer.
+// The place of the letter that the pointer or the focus last came to.
 var pointed: Int? = none
 
-pub live traced: Loop? = if pull.is_under_way or pull.outcome == :adrift {
-  none
+pub live traceable: List<Loop> = if pull.is_under_way or pull.outcome == :adrift {
+  []
 } else {
-  pull.remaining.first_where(one => @pointed == some(one.start) or @pointed == some(one.end))
+  pull.remaining
 }
+
+pub live traced: Loop? =
+  @traceable.first_where(one => @pointed == some(one.start) or @pointed == some(one.end))
 
 pub live gripped: List<Loop> =
   pull.remaining.filter(other => { @traced is some(one) and interlock(one, other) })
@@ -23,7 +26,12 @@ task let_go {
   @pointed = none
 }
 
-pub fn point_at(place: Int?) { @pointed = place }
+pub fn point_at(place: Int) { @pointed = place }
+
+// The focus may leave one letter while the pointer is on another.
+pub fn leave(place: Int) {
+  if @pointed == some(place) { @pointed = none }
+}
 
 // Whether another loop is being traced, which has nothing to do with this one.
 pub fn is_aside(one: Loop) -> Bool {

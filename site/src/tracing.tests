@@ -1,4 +1,4 @@
-import test_tabs { BrowserTab, css, wait }
+import test_tabs { BrowserTab, css, open_blank_tab, wait }
 
 import ./helpers { attributes_at, open_practice, report_of }
 
@@ -73,4 +73,19 @@ test "the Tab key finds out just what the pointer does, before a pull and after 
   }
 
   expect by_key == by_pointer and by_pointer.size == 1 + tab.count(css(".pinch"))
+}
+
+test "Tab stops once at each loop, and a tap traces one until the focus moves on" {
+  tab = open_blank_tab()
+  tab.add_touch_screen()
+  tab.visit("/")
+  tab.focus("O at 1")
+  tab.press("tab")
+  expect tab.is_focused("N at 2")
+  tab.press("tab")
+  expect tab.count(css(".chart :focus")) == 0
+  tab.tap(tile(4))
+  expect report_of(tab) == "The N loop grips O."
+  tab.tap("Your phrase")
+  expect report_of(tab) == "2 loops on the rope."
 }

@@ -36,7 +36,7 @@ pub view Chart() {
   <svg
     class="chart"
     viewBox="0 0 {screen.stage.width} {chart_height}"
-    role="img"
+    role="group"
     aria-label={described()}
   >
     <path class="line" d="M0 {rope_y}H{screen.stage.width}"/>
@@ -73,11 +73,19 @@ view Tile(place: Int, x: F64, width: F64) {
   if deck.letters.get(place) is some(letter) {
     number = deck.loops.find_where(one => one.start == place or one.end == place)
     is_paired = number is some(found) and pull.remaining.has(deck.loops[found])
+
+    // Tab stops once at each loop, on its first letter. A tap gives any letter the focus.
+    is_stop = tracing.traceable.any(one => one.start == place)
     <g
       class="tile twine-{number else -1}"
       class.paired={is_paired}
+      role="img"
+      aria-label="{capital(letter)} at {place + 1}"
+      tabindex={if is_stop { 0 } else { -1 }}
       on.pointerenter={tracing.point_at(place)}
-      on.pointerleave={tracing.point_at(none)}
+      on.pointerleave={tracing.leave(place)}
+      on.focus={tracing.point_at(place)}
+      on.blur={tracing.leave(place)}
     >
       <rect x={x - width / 2.0} y={rope_y - 16.0} width={width} height="32" rx="8"/>
       <text x={x} y={rope_y + 7.0}>{capital(letter)}</text>

@@ -30,7 +30,7 @@ pub view RopeDrawing(chain: [Point], rope: Rope, is_tied: Bool) {
       <g
         class="bead"
         on.pointerenter={tracing.point_at(place)}
-        on.pointerleave={tracing.point_at(none)}
+        on.pointerleave={tracing.leave(place)}
         transform="translate({chain[point_of(place)].written()})"
       >
         <circle r={bead_radius - 1.0}/>

@@ -47,6 +47,17 @@ test "a mistake is named" {
   expect text_at(tab, "#advice") == advice
 }
 
+test "starting another word doesn't hide a mistake in those before it" {
+  (typed, advice) = each(
+    ("honest bitter ho", "That’s 3 letters too long for this rope."),
+    ("hon old hon", "“hon” isn’t in the locker."),
+  )
+
+  tab = open_today()
+  tab.type("Your phrase", typed)
+  expect text_at(tab, "#advice") == advice
+}
+
 test "the practice rope takes any 20 letters, and nothing else" {
   tab = open_practice()
   tab.type("Your phrase", "zzz zzz")

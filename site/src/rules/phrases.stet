@@ -75,6 +75,16 @@ pub spec fn Gear.allows(self, words: [Text]) -> Bool {
     and every at in 0..words.size { @locker.has(words[at]) and not words[..at].has(words[at]) }
 }
 
+spec fn Gear.is_real(self, problem: Problem, words: [Text]) -> Bool {
+  match problem {
+    :no_words => words.is_empty()
+    :not_in_locker(word) => words.has(word) and not @locker.has(word)
+    :used_twice(word) => words.count_of(word) >= 2
+    :too_long(extra) => extra > 0 and rope_for(words) == @rope_length + extra
+    :not_letters => false
+  }
+}
+
 // The first thing that stops this phrase from being tied, if anything does.
 pub fn Gear.problem_with(self, words: [Text]) -> Problem? {
   claim (result is none) == @allows(words)
@@ -85,14 +95,7 @@ pub fn Gear.problem_with(self, words: [Text]) -> Problem? {
   }
 
   // A deckhand is never told of a mistake that they haven't made.
-  claim match result {
-    none => true
-    some(:no_words) => words.is_empty()
-    some(:not_in_locker(word)) => words.has(word) and not @locker.has(word)
-    some(:used_twice(word)) => words.count_of(word) >= 2
-    some(:too_long(extra)) => extra > 0 and rope_for(words) == @rope_length + extra
-    some(:not_letters) => false
-  }
+  claim if result is some(problem) { @is_real(problem, words) }
 
   if words.is_empty() { return :no_words }
   for at, word in words {
@@ -102,6 +105,29 @@ pub fn Gear.problem_with(self, words: [Text]) -> Problem? {
 
   extra_letters = letters_of(words).size - @rope_length
   if extra_letters > 0 { :too_long(extra_letters) } else { none }
+}
+
+// The problem to point out as a phrase is typed. `is_open` says that no space follows its last word.
+// That word isn't a mistake yet if more letters could make it one from the locker.
+pub fn Gear.mistake_in(self, words: [Text], is_open: Bool) -> Problem? {
+  claim if result is some(problem) { @is_real(problem, words) }
+
+  // A deckhand is always told why the ferry won't pull, unless it's just their unfinished word.
+  claim if result is none and not words.is_empty() and not @allows(words) {
+    is_open
+      and @has_longer(words[words.size - 1])
+      and (words.size == 1 or @allows(words[..words.size - 1]))
+  }
+
+  match try @problem_with(words) {
+    :no_words => none
+    :not_in_locker(word) | :used_twice(word) if is_open and words.last() == word and @has_longer(word) => none
+    problem => problem
+  }
+}
+
+fn Gear.has_longer(self, start: Str) -> Bool {
+  @locker.any(whole => whole != start and whole.starts_with(start))
 }
 
 // The practice rope has no locker, so any letters will do if they fit.

@@ -63,21 +63,20 @@ fn room_left() -> Text {
 }
 
 fn mistake_made() -> Text? {
-  match try deck.problem {
+  mistake = match deck.berth {
+    some(berth) => berth.gear.mistake_in(deck.words, is_last_word_open())
+    none => deck.problem
+  }
+
+  match try mistake {
     :no_words => none
-    :not_in_locker(word) if is_being_typed(word) => none
     :not_in_locker(word) => "“{word}” isn’t in the locker."
-    :used_twice(word) if is_being_typed(word) => none
     :used_twice(word) => "The locker has only one “{word}”."
     :too_long(extra) => "That’s {extra.with_noun("letter", "letters")} too long for this rope."
     :not_letters => "Only the letters A to Z go on a rope."
   }
 }
 
-// The last word isn't a mistake yet if more letters could make it one from the locker.
-fn is_being_typed(word: Str) -> Bool {
-  locker = deck.berth?.gear.locker else return false
-  deck.typed.lower_ascii().ends_with(word)
-    and deck.words.last() == word
-    and locker.any(whole => whole != word and whole.starts_with(word))
+fn is_last_word_open() -> Bool {
+  deck.words.last() is some(word) and deck.typed.lower_ascii().ends_with(word)
 }

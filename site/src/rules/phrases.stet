@@ -119,10 +119,13 @@ pub fn Gear.mistake_in(self, words: [Text], is_open: Bool) -> Problem? {
       and (words.size == 1 or @allows(words[..words.size - 1]))
   }
 
-  match try @problem_with(words) {
+  last = try words.last()
+  problem = try @problem_with(words)
+  if problem is :too_long(_) or not is_open or not @has_longer(last) { return problem }
+  match try @problem_with(words[..words.size - 1]) {
     :no_words => none
-    :not_in_locker(word) | :used_twice(word) if is_open and words.last() == word and @has_longer(word) => none
-    problem => problem
+    :too_long(extra) => :too_long(extra + last.size)
+    earlier => earlier
   }
 }
 

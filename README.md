@@ -66,7 +66,7 @@ that it ends. The claims are in site/src/rules, apart from the two that name ano
 | No phrase that may be tied has more grip than the bosun's, or as much from less rope. | |
 | Every tide demands at least 1, and no more than the grip of the bosun's phrase, which may be tied on that rope. So every sailing and lesson can be won. Any locker that has a phrase with some grip makes a berth. | That a good enough locker is found for every day is only tested. |
 | A sailing has its own length of rope, only built-in words, and enough grip in its locker. It demands that day's share of the bosun's grip, rounded up. The share is 55% at the quarters, and rises to 85% at the new and the full moon. | The moon's phase on a date, the figures for each sailing and the size of its locker are only tested. |
-| Picking a locker's word that fits the rope puts it in or takes it out, and never turns a phrase that may be tied into one that may not, unless it leaves it empty. | Which words come off to make room is only tested. |
+| Picking a locker's word that fits the rope puts it in or takes it out, and never turns a phrase that may be tied into one that may not, unless it leaves it empty. The other words stay in order, and only as many come off the end as have to. | What a pick does to a phrase that has a mistake or a half-typed word in it is only tested. |
 | No method of the logbook loses or changes a try, or lowers a count of hints. Logging at one berth leaves the others alone, and the same try isn't logged twice. A berth's medal is the best outcome among its tries. | Saving is only tested, and so is each berth's having a name of its own. The browser can lose a save if two tabs make one within a few milliseconds. |
 | The page logs only tries that a berth has judged (app.stet). | It covers `log.record`, which is the one way to log a try today, and rests on Stet's experimental model of pages. That it's the berth on show is only tested. |
 

@@ -107,8 +107,8 @@ pub fn Gear.problem_with(self, words: [Text]) -> Problem? {
   if extra_letters > 0 { :too_long(extra_letters) } else { none }
 }
 
-// The problem to point out as a phrase is typed. `is_open` says that no space follows its last word.
-// That word isn't a mistake yet if more letters could make it one from the locker.
+// The problem to point out as a phrase is typed. `is_open` says that no space follows its last
+// word. That word isn't a mistake yet if more letters could make it one from the locker.
 pub fn Gear.mistake_in(self, words: [Text], is_open: Bool) -> Problem? {
   claim if result is some(problem) { @is_real(problem, words) }
 
@@ -161,9 +161,25 @@ pub fn Gear.toggled(self, words: [Text], word: Str) -> List<Text> {
     result.is_empty() or @allows(result)
   }
 
+  // The phrase's other words stay, in their order, unless they have to come off to make room.
+  claim if @allows(words) and words.has(word) { result == words.filter(other => other != word) }
+  claim if @allows(words) and not words.has(word) {
+    kept = result.size - 1
+    result == words[..kept] + [Text(word)]
+      and (kept == words.size or rope_for(words[..kept + 1]) + word.size > @rope_length)
+  }
+
   var others = words.filter(other => other != word and @locker.has(other))
   if words.has(word) { return others }
-  while not others.is_empty() and not @has_room(others, word) { _ = others.pop() }
+  while not others.is_empty() and not @has_room(others, word) {
+    invariant if @allows(words) {
+      others.is_prefix_of(words)
+        and (others.size == words.size
+          or rope_for(words[..others.size + 1]) + word.size > @rope_length)
+    }
+
+    _ = others.pop()
+  }
 
   prove not others.has(word)
   prove if @allows(words) { (others + [Text(word)]).all_distinct(it => it) }

@@ -11,6 +11,24 @@ ferry pulls, the loose loops run out one by one, and you see whether the rest ho
 
 It's written in Stet, whose pages are experimental. It has been tried only in Chromium.
 
+## Open questions
+
+The brief is silent on these, so each is left as it was built.
+
+- **Should a double click on Ask the bosun count once?** It takes two hints, which is often the whole
+  of dawn's phrase, and they stay in the copied results. Ignoring it would slow a player who wants both.
+- **Should a phone's long dash and ellipsis count as spaces?** HOIST—HONEST is taken as one word, and
+  the player is told that it isn't in the locker.
+- **Should a player be told that their saved log couldn't be read?** They start again at the lessons
+  with no notice. The old text is kept under `logbook.unread`, and nothing brings it back.
+- **Should a saved log be judged again?** One that's edited by hand can show any medal or grip, and
+  Copy results passes that on. Judging it would cost old medals if words.txt ever changed.
+- **Is the log worth moving to safer storage?** Stet's guide says that a browser that's killed can lose
+  a minute of saves, and that two tabs that save within a few milliseconds can lose one.
+  `storage.records` guards against both, but every player's log would have to be moved into it.
+- **May the rim of a bead be cut off on a phone?** At the picture's left edge it can lose about a pixel,
+  though its letter stays whole. That happened to 2 of 44,520 phrases from ten years of lockers.
+
 ## How to play
 
 - **Lessons** teach the rules on four small ropes. A newcomer starts there.
@@ -38,6 +56,7 @@ Where the brief was silent:
 - Spaces take up no rope, and a phrase needn't fill it. The lessons have a few words of their own.
 - The case of A to Z doesn't matter, and the marks `, . ; : ! ? -` count as spaces. Any other mark is
   part of a word, so that word can't be tied.
+- The last word isn't called a mistake while more letters could make it one from the locker.
 - The known phrase is the bosun's, which is the best that the locker allows. A day's tide demands from
   55% of its grip at the moon's quarters to 85% at the new and the full moon, rounded up.
 - The date is the player's own, and everyone gets the same lockers for a date. Changing words.txt
@@ -60,14 +79,14 @@ that it ends. The claims are in site/src/rules, apart from the two that name ano
 | Grip counts each pair of loops whose ends alternate, once. Loops that are nested or side by side never count. The list of grips has each such pair just once, and the chart is given that many dots (shapes/brackets.stet). | Where the dots go is only tested. |
 | The loops that run out are exactly those that grip no other. Each goes once, from the ferry's end. The rest remain, and have the grip of the whole. | Showing that, step by step, is only tested. |
 | Typed text is split into words at spaces and the seven marks, with A to Z made small and nothing else changed. The rope's letters are those words, end to end. | What counts as a space is Stet's `Char.is_space`. |
-| A phrase can be tried against a tide exactly when it isn't empty, its words are in the locker, none is used twice, and it fits the rope. The practice rope takes any letters from A to Z that fit. A problem that's found with a phrase at a berth is a real one. | The advice's wording is only tested. |
+| A phrase can be tried against a tide exactly when it isn't empty, its words are in the locker, none is used twice, and it fits the rope. The practice rope takes any letters from A to Z that fit. A mistake that's found at a berth is a real one, and one is always found unless the only trouble is an unfinished last word. | The advice's wording is only tested, and so is telling whether the last word is unfinished. |
 | For a phrase that may be tied, the letters worked out for drawing are the letters that are judged. | This needs a locker's words to be plain letters, which is checked each time that one is stocked. That the page draws those letters is only tested. |
 | A phrase holds exactly when its remaining grip meets the demand, and is perfect exactly when it equals the bosun's. | The words of the verdict are only tested. |
 | No phrase that may be tied has more grip than the bosun's, or as much from less rope. | |
 | Every tide demands at least 1, and no more than the grip of the bosun's phrase, which may be tied on that rope. So every sailing and lesson can be won. Any locker that has a phrase with some grip makes a berth. | That a good enough locker is found for every day is only tested. |
 | A sailing has its own length of rope, only built-in words, and enough grip in its locker. It demands that day's share of the bosun's grip, rounded up. The share is 55% at the quarters, and rises to 85% at the new and the full moon. | The moon's phase on a date, the figures for each sailing and the size of its locker are only tested. |
 | Picking a locker's word that fits the rope puts it in or takes it out, and never turns a phrase that may be tied into one that may not, unless it leaves it empty. The other words stay in order, and only as many come off the end as have to. | What a pick does to a phrase that has a mistake or a half-typed word in it is only tested. |
-| No method of the logbook loses or changes a try, or lowers a count of hints. Logging at one berth leaves the others alone, and the same try isn't logged twice. A berth's medal is the best outcome among its tries. | Saving is only tested, and so is each berth's having a name of its own. The browser can lose a save if two tabs make one within a few milliseconds. |
+| No method of the logbook loses or changes a try, or lowers a count of hints. Logging at one berth leaves the others alone, and the same try isn't logged twice. A berth's medal is the best outcome among its tries. | That the page saves this logbook, and never puts another in its place, is only tested. So is each berth's having a name of its own. The browser can lose a save (see Open questions). |
 | The page logs only tries that a berth has judged (app.stet). | It covers `log.record`, which is the one way to log a try today, and rests on Stet's experimental model of pages. That it's the berth on show is only tested. |
 
 ## What's checked as it runs
@@ -85,12 +104,13 @@ aren't judged again.
 - That a pull is about the phrase and the berth on show, and that the loops still drawn have all of the
   grip. These are `tested claim`s in deck.stet and pull.stet, tried after each event in the page tests.
 - Saving and sharing the log. site/src/log_sample.json is a log as players' browsers hold it.
-- All that's drawn. Generated tangles, on each length of rope and at each stage of a pull, have to stay
-  in the picture, with pinched letters touching and no letter hiding another. The rope, its pinches,
-  the chart's brackets and dots, the moons and the tide table's water are read back from the page.
-  Nothing checks the scenery, or how the style sheets make it all look.
-- The page itself: typing, picking, dragging, interrupted pulls, reloads, two tabs, midnight and
-  phones. A test plays the sounds, but nothing checks how they sound.
+- All that's drawn. Generated tangles, on each length of rope and at each stage of a pull, have to keep
+  the middle of the rope in the picture, with pinched letters touching and no letter hiding another.
+  Nothing but the waves may be painted over a letter. The rope, its pinches, the chart's brackets and
+  dots, the moons and the tide table's water are read back from the page. Nothing checks the scenery,
+  or how the style sheets make it all look.
+- The page itself: typing, picking, dragging, tracing by pointer and by key, interrupted pulls, reloads,
+  two tabs, midnight and phones. A test plays the sounds, but nothing checks how they sound.
 
 ## The code
 

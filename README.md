@@ -27,7 +27,8 @@ The brief is silent on these, so each is left as it was built.
   a minute of saves, and that two tabs that save within a few milliseconds can lose one.
   `storage.records` guards against both, but every player's log would have to be moved into it.
 - **May the rim of a bead be cut off on a phone?** At the picture's left edge it can lose about a pixel,
-  though its letter stays whole. That happened to 2 of 44,520 phrases from ten years of lockers.
+  though its letter stays whole. That's very rare with a locker's words, and about 1 in 300 with random
+  letters on the practice rope.
 
 ## How to play
 

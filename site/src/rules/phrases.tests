@@ -30,6 +30,16 @@ expect problem("portstorm") == :not_in_locker("portstorm")
 expect problem("sea SEA") == :used_twice("sea")
 expect problem("port storm sea") == :too_long(3)
 
+test "a last word is let off only while it could grow into one from the locker" {
+  gear = Gear { locker: ["port", "sea", "seal"], rope_length: 7 }
+  expect gear.mistake_in(["sea", "po"], true) is none
+  expect gear.mistake_in(["sea", "po"], false) == :not_in_locker("po")
+  expect gear.mistake_in(["sea", "ort"], true) == :not_in_locker("ort")
+  expect gear.mistake_in(["sea", "sea"], true) is none
+  expect gear.mistake_in(["port", "port"], true) == :used_twice("port")
+  expect gear.mistake_in(["port", "seal", "sea"], true) == :too_long(4)
+}
+
 test "a word is toggled onto the end of a phrase, and out of any part of it" {
   gear = Gear { locker: ["port", "storm", "sea"], rope_length: 8 }
   expect gear.toggled(["sea", "sto"], "storm") == ["sea", "storm"]

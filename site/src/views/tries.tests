@@ -48,6 +48,9 @@ test "a space that's typed during a pull doesn't cost the try" {
   expect tries_in(tab) == ["HOIST HONEST, grip 6"]
 }
 
+const log_with_a_try = `{"entries": {"2027-03-01 dawn": {"trials": [`
+  + `{"words": ["hoist", "sheet"], "grip": 2, "outcome": "adrift"}]}}}`
+
 type Fidget = space | full_stop | letter | backspace | pick | tie_again | sailing | section | enter
 
 fn fidget(tab: BrowserTab, how: Fidget) {
@@ -70,8 +73,9 @@ test "whatever is done during a pull, it reaches its verdict just if its words s
 ) {
   set_time_limit(120s)
   tab = open_today()
-  try_out(tab, "hoist sheet")
-  tab.type("Your phrase", "Hoist, sheet ")
+  tab.set_frame_rate(1)
+  tab.store(:local, "logbook", log_with_a_try)
+  tab.paste("Your phrase", "Hoist, sheet ")
   tab.press("enter")
   wait(sim.one_of([100ms, 1s, 2s]))
   var has_changed = false

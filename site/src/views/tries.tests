@@ -129,6 +129,29 @@ test "the bosun gives a phrase away a word at a time, and it's perfect" {
   expect not tab.has_text(css(".tries"), "The bosun would")
 }
 
+test "a double click on Ask the bosun takes one hint" {
+  tab = open_today()
+  tab.double_click("Ask the bosun")
+  expect text_at(tab, ".tries .hint") == "The bosun would begin with HOIST."
+  tab.reload()
+  expect text_at(tab, ".tries .hint") == "The bosun would begin with HOIST."
+  try_out(tab, "hoist honest")
+  tab.click("Copy results")
+  expect tab.copied()?.lines().get(1) == "Dawn: ⭐ grip 6, 1 try, 1 hint"
+}
+
+test "a hasty second press gives nothing, and a later one gives the next word" {
+  tab = open_today()
+  tab.click("Night")
+  tab.click("Ask the bosun")
+  wait(300ms)
+  tab.click("Ask for another word")
+  expect text_at(tab, ".tries .hint") == "The bosun would begin with ALOFT."
+  wait(1s)
+  tab.click("Ask for another word")
+  expect text_at(tab, ".tries .hint") == "The bosun would begin with ALOFT WADE."
+}
+
 test "the day's results are copied, with each sailing's best grip, tries and hints" {
   tab = open_today()
   tab.click("Noon")

@@ -1,7 +1,9 @@
+import json
 import sim
 import test_tabs { BrowserTab, css, wait }
 
 import ../helpers { open_today, report_of, text_at, try_out }
+import ../rules/logbook { Logbook }
 
 with test_tabs
 
@@ -150,6 +152,49 @@ test "a hasty second press gives nothing, and a later one gives the next word" {
   wait(1s)
   tab.click("Ask for another word")
   expect text_at(tab, ".tries .hint") == "The bosun would begin with ALOFT WADE."
+}
+
+type Press = mouse | finger | enter | space
+
+fn press_for_a_word(tab: BrowserTab, how: Press) {
+  button = css(".tries .actions button")
+  match how {
+    :mouse => tab.click(button)
+    :finger => tab.tap(button)
+    :enter => tab.press_in(button, "enter")
+    :space => tab.press_in(button, "space")
+  }
+}
+
+// A press that gives nothing doesn't put off the next word, however many of them there are.
+test "a press gives and logs a word just if none was given in the last half second" {
+  set_time_limit(120s)
+  presses = each([Press.mouse; 4], [Press.finger; 4], [Press.enter; 4], [Press.space; 4], [
+    Press.mouse,
+    :enter,
+    :finger,
+    :space,
+  ])
+
+  gap = each(0ms, 250ms, 499ms, 500ms)
+  tab = open_today()
+  tab.set_frame_rate(1)
+  tab.click("Night")
+  var given = 0, since_given = 1s
+  for how in presses {
+    press_for_a_word(tab, how)
+    if since_given >= 500ms {
+      given += 1
+      since_given = 0s
+    }
+
+    expect text_at(tab, ".tries .hint b") == ["ALOFT", "WADE", "LAST", "ROWER"][..given].join(" ")
+    wait(gap)
+    since_given += gap
+  }
+
+  book = json.decode<Logbook>(tab.stored(:local, "logbook") else "")
+  expect Int(book.entry("2027-03-01 night").hints) == given
 }
 
 test "the day's results are copied, with each sailing's best grip, tries and hints" {

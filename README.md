@@ -15,8 +15,6 @@ It's written in Stet, whose pages are experimental. It has been tried only in Ch
 
 The brief is silent on these, so each is left as it was built.
 
-- **Should a double click on Ask the bosun count once?** It takes two hints, which is often the whole
-  of dawn's phrase, and they stay in the copied results. Ignoring it would slow a player who wants both.
 - **Should a phone's long dash and ellipsis count as spaces?** HOIST—HONEST is taken as one word, and
   the player is told that it isn't in the locker.
 - **Should a player be told that their saved log couldn't be read?** They start again at the lessons
@@ -67,6 +65,8 @@ Where the brief was silent:
 - There's no limit on tries. The same phrase counts once, and a pull doesn't count if its words or its
   sailing are changed, or the page is left, before the verdict. Tries and hints are saved in the
   browser. A half-typed phrase isn't.
+- A press that comes less than half a second after one that gave a word of the bosun's gives nothing
+  and logs nothing, whether it's by mouse, touch or key. So a double click costs one hint.
 - A try or a hint that's been logged stays logged, so a later, worse try never costs a medal.
 
 ## What's proved

@@ -10,14 +10,26 @@ import ../rules/jobs { Job }
 import ../today
 import ./medal { Medal }
 
+// A hint is logged for good, so the bosun pauses after each word to sit out a double click.
+const pause_ms = 500.0
+
+var last_given_ms: F64? = none
+
 pub view Tries(berth: Berth) {
   live entry = log.entry_for(deck.job)
   live hints = min(Int(@entry.hints), berth.known.size)
 
+  // This goes by when the press was made, since a busy page may hear of it much later.
+  fn ask(pressed_ms: F64) {
+    if @last_given_ms is some(given_ms) and pressed_ms - given_ms < pause_ms { return }
+    @last_given_ms = pressed_ms
+    log.note_hints(deck.job, u8(@hints + 1))
+  }
+
   <section class="tries">
     <div class="actions">
       if @hints < berth.known.size and @entry.standing() != :perfect {
-        <button on.click={log.note_hints(deck.job, u8(@hints + 1))}>
+        <button on.click={ask(event.time_stamp)}>
           if @hints == 0 { "Ask the bosun" } else { "Ask for another word" }
         </button>
       }

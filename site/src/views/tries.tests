@@ -122,6 +122,7 @@ test "the bosun gives a phrase away a word at a time, and it's perfect" {
   tab = open_today()
   tab.click("Ask the bosun")
   expect text_at(tab, ".tries .hint") == "The bosun would begin with HOIST."
+  wait(500ms)
   tab.click("Ask for another word")
   expect text_at(tab, ".tries .hint") == "The bosun would tie HOIST HONEST."
   expect not tab.is_visible("Ask for another word")

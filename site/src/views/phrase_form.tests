@@ -58,6 +58,22 @@ test "starting another word doesn't hide a mistake in those before it" {
   expect text_at(tab, "#advice") == advice
 }
 
+test "an unfinished last word is pointed out calmly, unless it overruns the rope" {
+  (typed, advice, is_mistake) = each(
+    ("HOIST HONES", "“hones” isn’t finished. Room for 1 letter.", false),
+    ("BITTER MOON H", "“h” isn’t finished. The rope is full.", false),
+    ("HO", "“ho” isn’t finished. Room for 9 letters.", false),
+    ("HOIST HONEST M", "That’s 1 letter too long for this rope.", true),
+    ("HONEST BITTER HO", "That’s 3 letters too long for this rope.", true),
+  )
+
+  tab = open_today()
+  tab.type("Your phrase", typed)
+  expect text_at(tab, "#advice") == advice
+  expect tab.count(css("#advice.danger")) == Int(is_mistake)
+  expect tab.is_disabled("Let the ferry pull")
+}
+
 test "the practice rope takes any 20 letters, and nothing else" {
   tab = open_practice()
   tab.type("Your phrase", "zzz zzz")

@@ -112,12 +112,8 @@ pub fn Gear.problem_with(self, words: [Text]) -> Problem? {
 pub fn Gear.mistake_in(self, words: [Text], is_open: Bool) -> Problem? {
   claim if result is some(problem) { @is_real(problem, words) }
 
-  // A deckhand is always told why the ferry won't pull, unless it's just their unfinished word.
-  claim if result is none and not words.is_empty() and not @allows(words) {
-    is_open
-      and @has_longer(words[words.size - 1])
-      and (words.size == 1 or @allows(words[..words.size - 1]))
-  }
+  // Once there's a word, a deckhand is given a reason exactly when the ferry won't pull.
+  claim (result is none) == (words.is_empty() or @allows(words))
 
   last = try words.last()
   problem = try @problem_with(words)

@@ -55,7 +55,9 @@ Where the brief was silent:
 - Spaces take up no rope, and a phrase needn't fill it. The lessons have a few words of their own.
 - The case of A to Z doesn't matter, and the marks `, . ; : ! ? -` count as spaces. Any other mark is
   part of a word, so that word can't be tied.
-- The last word isn't called a mistake while more letters could make it one from the locker.
+- Whenever a word is typed and the ferry can't pull, the advice gives a true reason. If the only trouble
+  is that the last word needs more letters to be one from the locker, it's calmly said to be unfinished.
+  But letters that already overrun the rope are a mistake.
 - The known phrase is the bosun's, which is the best that the locker allows. A day's tide demands from
   55% of its grip at the moon's quarters to 85% at the new and the full moon, rounded up.
 - The date is the player's own, and everyone gets the same lockers for a date. Changing words.txt
@@ -80,7 +82,8 @@ that it ends. The claims are in site/src/rules, apart from the two that name ano
 | Grip counts each pair of loops whose ends alternate, once. Loops that are nested or side by side never count. The list of grips has each such pair just once, and the chart is given that many dots (shapes/brackets.stet). | Where the dots go is only tested. |
 | The loops that run out are exactly those that grip no other. Each goes once, from the ferry's end. The rest remain, and have the grip of the whole. | Showing that, step by step, is only tested. |
 | Typed text is split into words at spaces and the seven marks, with A to Z made small and nothing else changed. The rope's letters are those words, end to end. | What counts as a space is Stet's `Char.is_space`. |
-| A phrase can be tried against a tide exactly when it isn't empty, its words are in the locker, none is used twice, and it fits the rope. The practice rope takes any letters from A to Z that fit. A mistake that's found at a berth is a real one, and one is always found unless the only trouble is an unfinished last word. | The advice's wording is only tested, and so is telling whether the last word is unfinished. |
+| A phrase can be tried against a tide exactly when it isn't empty, its words are in the locker, none is used twice, and it fits the rope. The practice rope takes any letters from A to Z that fit. | |
+| Once a word is typed at a berth, a reason is found exactly when the ferry can't pull, and it's a true one. It's "unfinished" exactly when the phrase fits the rope, and its only trouble is a last word that's still being typed and begins one from the locker. | The advice's wording and style are only tested. So are telling whether a space follows the last word, and which reason the practice rope gives. |
 | For a phrase that may be tied, the letters worked out for drawing are the letters that are judged. | This needs a locker's words to be plain letters, which is checked each time that one is stocked. That the page draws those letters is only tested. |
 | A phrase holds exactly when its remaining grip meets the demand, and is perfect exactly when it equals the bosun's. | The words of the verdict are only tested. |
 | No phrase that may be tied has more grip than the bosun's, or as much from less rope. | |

@@ -12,6 +12,7 @@ pub type Problem =
   | used_twice(Text)
   | too_long(extra_letters: Int)
   | not_letters
+  | unfinished(Text)
 
 // Takes what was typed apart into words. Case doesn't matter, and , . ; : ! ? and - count as
 // spaces.
@@ -82,7 +83,17 @@ spec fn Gear.is_real(self, problem: Problem, words: [Text]) -> Bool {
     :used_twice(word) => words.count_of(word) >= 2
     :too_long(extra) => extra > 0 and rope_for(words) == @rope_length + extra
     :not_letters => false
+    :unfinished(word) => words.last() == word and @lacks_only_an_ending(words)
   }
+}
+
+// The words fit the rope, and their only trouble is that the last is just the start of a locker's.
+spec fn Gear.lacks_only_an_ending(self, words: [Text]) -> Bool {
+  words.last() is some(last)
+    and not @allows(words)
+    and rope_for(words) <= @rope_length
+    and (words.size == 1 or @allows(words[..words.size - 1]))
+    and any whole in @locker { whole.size > last.size and whole.starts_with(last) }
 }
 
 // The first thing that stops this phrase from being tied, if anything does.
@@ -103,24 +114,30 @@ pub fn Gear.problem_with(self, words: [Text]) -> Problem? {
     if words[..at].has(word) { return :used_twice(word) }
   }
 
+  @overrun_by(words)
+}
+
+fn Gear.overrun_by(self, words: [Text]) -> Problem? {
   extra_letters = letters_of(words).size - @rope_length
   if extra_letters > 0 { :too_long(extra_letters) } else { none }
 }
 
 // The problem to point out as a phrase is typed. `is_open` says that no space follows its last
 // word. That word isn't a mistake yet if more letters could make it one from the locker.
-pub fn Gear.mistake_in(self, words: [Text], is_open: Bool) -> Problem? {
+pub fn Gear.problem_as_typed(self, words: [Text], is_open: Bool) -> Problem? {
   claim if result is some(problem) { @is_real(problem, words) }
 
   // Once there's a word, a deckhand is given a reason exactly when the ferry won't pull.
   claim (result is none) == (words.is_empty() or @allows(words))
 
+  // Someone who is still typing a word that fits isn't told that they've made a mistake.
+  claim (result is some(:unfinished(_))) == (is_open and @lacks_only_an_ending(words))
+
   last = try words.last()
   problem = try @problem_with(words)
   if problem is :too_long(_) or not is_open or not @has_longer(last) { return problem }
-  match try @problem_with(words[..words.size - 1]) {
-    :no_words => none
-    :too_long(extra) => :too_long(extra + last.size)
+  match @problem_with(words[..words.size - 1]) {
+    none | some(:no_words | :too_long(_)) => @overrun_by(words) else :unfinished(last)
     earlier => earlier
   }
 }

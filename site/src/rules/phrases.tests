@@ -32,12 +32,14 @@ expect problem("port storm sea") == :too_long(3)
 
 test "a last word is let off only while it could grow into one from the locker" {
   gear = Gear { locker: ["port", "sea", "seal"], rope_length: 7 }
-  expect gear.mistake_in(["sea", "po"], true) is none
-  expect gear.mistake_in(["sea", "po"], false) == :not_in_locker("po")
-  expect gear.mistake_in(["sea", "ort"], true) == :not_in_locker("ort")
-  expect gear.mistake_in(["sea", "sea"], true) is none
-  expect gear.mistake_in(["port", "port"], true) == :used_twice("port")
-  expect gear.mistake_in(["port", "seal", "sea"], true) == :too_long(4)
+  expect gear.problem_as_typed(["sea", "po"], true) == :unfinished("po")
+  expect gear.problem_as_typed(["sea", "po"], false) == :not_in_locker("po")
+  expect gear.problem_as_typed(["sea", "ort"], true) == :not_in_locker("ort")
+  expect gear.problem_as_typed(["sea", "sea"], true) == :unfinished("sea")
+  expect gear.problem_as_typed(["port", "sea"], true) is none
+  expect gear.problem_as_typed(["port", "sea", "s"], true) == :too_long(1)
+  expect gear.problem_as_typed(["port", "port"], true) == :used_twice("port")
+  expect gear.problem_as_typed(["port", "seal", "sea"], true) == :too_long(4)
 }
 
 test "a word is toggled onto the end of a phrase, and out of any part of it" {

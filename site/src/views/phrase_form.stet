@@ -1,10 +1,10 @@
 // Where the deckhand types a phrase, or picks its words from the locker.
 import ../deck
 import ../pull
-import ../rules/phrases { Gear }
+import ../rules/phrases { Gear, Problem }
 
 pub view PhraseForm() {
-  live mistake = mistake_made()
+  live problem = problem_to_show()
 
   <form on.submit={start_pull()}>
     <div class="entry">
@@ -23,8 +23,8 @@ pub view PhraseForm() {
       <button type="button" class="ghost small" disabled={deck.typed.is_empty()} on.click={clear()}>
         "Clear"
       </button>
-      <small id="advice" class.danger={@mistake is not none} aria-live="polite">
-        {@mistake else room_left()}
+      <small id="advice" class.danger={is_a_mistake(@problem)} aria-live="polite">
+        {advice_on(@problem)}
       </small>
     </div>
     if deck.berth is some(berth) { <Locker gear={berth.gear}/> }
@@ -62,14 +62,22 @@ fn room_left() -> Text {
   if room == 0 { "The rope is full." } else { "Room for {room.with_noun("letter", "letters")}." }
 }
 
-fn mistake_made() -> Text? {
-  mistake = match deck.berth {
-    some(berth) => berth.gear.mistake_in(deck.words, is_last_word_open())
+fn problem_to_show() -> Problem? {
+  match deck.berth {
+    some(berth) => berth.gear.problem_as_typed(deck.words, is_last_word_open())
     none => deck.problem
   }
+}
 
-  match try mistake {
-    :no_words => none
+fn is_a_mistake(problem: Problem?) -> Bool {
+  problem is not none | some(:no_words | :unfinished(_))
+}
+
+fn advice_on(problem: Problem?) -> Text {
+  found = problem else return room_left()
+  match found {
+    :no_words => room_left()
+    :unfinished(word) => "“{word}” isn’t finished. {room_left()}"
     :not_in_locker(word) => "“{word}” isn’t in the locker."
     :used_twice(word) => "The locker has only one “{word}”."
     :too_long(extra) => "That’s {extra.with_noun("letter", "letters")} too long for this rope."

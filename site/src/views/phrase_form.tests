@@ -8,7 +8,7 @@ test "words are picked from the locker and put back, and one that won't fit repl
   tab = open_today()
   expect tab.texts(css(".locker button")).join(" ").lower_ascii()
     == "bait bitter green hoist honest moon old sheet"
-  expect text_at(tab, "#advice") == "Room for 11 letters."
+  expect text_at(tab, "#advice") == "Room for 11 letters." and tab.count(css("#advice.danger")) == 0
   tab.click("moon")
   tab.click("bait")
   expect tab.value("Your phrase") == "moon bait "
@@ -28,7 +28,7 @@ test "words are picked from the locker and put back, and one that won't fit repl
 test "picking a word finishes one that's half typed" {
   tab = open_today()
   tab.type("Your phrase", "OLD ho")
-  expect text_at(tab, "#advice") == "Room for 6 letters."
+  expect text_at(tab, "#advice") == "“ho” isn’t finished. Room for 6 letters."
   tab.click("honest")
   expect tab.value("Your phrase") == "old honest "
 }
@@ -44,7 +44,7 @@ test "a mistake is named" {
 
   tab = open_today()
   tab.type("Your phrase", typed)
-  expect text_at(tab, "#advice") == advice
+  expect text_at(tab, "#advice") == advice and tab.count(css("#advice.danger")) == 1
 }
 
 test "starting another word doesn't hide a mistake in those before it" {

@@ -1,6 +1,6 @@
 import test_tabs { css }
 
-import ../helpers { open_practice, open_today, text_at }
+import ../helpers { open_practice, open_today, report_of, text_at, try_out }
 
 with test_tabs
 
@@ -72,6 +72,23 @@ test "an unfinished last word is pointed out calmly, unless it overruns the rope
   expect text_at(tab, "#advice") == advice
   expect tab.count(css("#advice.danger")) == Int(is_mistake)
   expect tab.is_disabled("Let the ferry pull")
+}
+
+test "a phone's dashes and ellipsis count as spaces" {
+  tab = open_today()
+  for typed in ["HOIST—HONEST…", "HOIST – HONEST"] {
+    tab.type("Your phrase", typed)
+    expect text_at(tab, "#advice") == "The rope is full."
+    try_out(tab, typed)
+    expect report_of(tab) == "A perfect hitch! A grip of 6 holds, and matches the bosun."
+  }
+
+  expect tab.count(css(".tries li")) == 1
+  tab.type("Your phrase", "HOIST HONES…")
+  expect text_at(tab, "#advice") == "“hones” isn’t in the locker."
+  tab.click("Practice")
+  try_out(tab, "ON—ION")
+  expect report_of(tab) == "A grip of 1. The pull leaves 2 loops."
 }
 
 test "the practice rope takes any 20 letters, and nothing else" {

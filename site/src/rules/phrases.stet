@@ -37,7 +37,7 @@ spec fn with_plain_spaces(chars: [Char]) -> [u8] {
 }
 
 spec fn is_a_gap(char: Char) -> Bool {
-  char.is_space() or char is ',' | '.' | ';' | ':' | '!' | '?' | '-'
+  char.is_space() or char is ',' | '.' | ';' | ':' | '!' | '?' | '-' | '–' | '—' | '…'
 }
 
 // The letters that lie along the rope. The spaces between words take up none of it.

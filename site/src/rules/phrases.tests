@@ -8,6 +8,20 @@ test "a space or a mark parts two words, and leaves nothing behind" {
   expect words_in("{gap}Port {gap}{gap}STORM{gap}") == ["port", "storm"]
 }
 
+type Key = letter | space | hyphen | full_stop
+
+test "a phrase has the same words after a phone has smartened its punctuation" (keys: List<Key>) {
+  typed = keys.map(key => ["a", " ", "-", "."][Int(key)]).join("")
+  smartened = typed.replace("...", "…").replace("--", "—").replace(" - ", " – ")
+  expect words_in(smartened) == words_in(typed)
+}
+
+test "of Unicode's general punctuation, only spaces, two dashes and the ellipsis part words" {
+  marks = List.filled_by(0x70, i => Char.of(0x2000 + i) else panic("not a character"))
+  gaps = marks.filter(mark => not mark.is_space() and words_in("a{mark}b") != ["a{mark}b"])
+  expect gaps == ['–', '—', '…']
+}
+
 expect words_in("o'er/under") == ["o'er/under"]
 
 expect letters_of(["port", "storm"]) == "portstorm"

@@ -15,8 +15,6 @@ It's written in Stet, whose pages are experimental. It has been tried only in Ch
 
 The brief is silent on these, so each is left as it was built.
 
-- **Should a phone's long dash and ellipsis count as spaces?** HOIST—HONEST is taken as one word, and
-  the player is told that it isn't in the locker.
 - **Should a player be told that their saved log couldn't be read?** They start again at the lessons
   with no notice. The old text is kept under `logbook.unread`, and nothing brings it back.
 - **Should a saved log be judged again?** One that's edited by hand can show any medal or grip, and
@@ -53,8 +51,8 @@ Where the brief was silent:
   once. With a whole dictionary, PLANT PLANTS would be the answer to everything. A locker is
   drawn again until it allows a grip of at least 5, 8 or 15.
 - Spaces take up no rope, and a phrase needn't fill it. The lessons have a few words of their own.
-- The case of A to Z doesn't matter, and the marks `, . ; : ! ? -` count as spaces. Any other mark is
-  part of a word, so that word can't be tied.
+- The case of A to Z doesn't matter, and the marks `, . ; : ! ? -` count as spaces. So do a phone's
+  en dash, em dash and ellipsis, `– — …`. Any other mark is part of a word, so that word can't be tied.
 - Whenever a word is typed and the ferry can't pull, the advice gives a true reason. If the only trouble
   is that the last word needs more letters to be one from the locker, it's calmly said to be unfinished.
   But letters that already overrun the rope are a mistake.
@@ -81,7 +79,7 @@ that it ends. The claims are in site/src/rules, apart from the two that name ano
 | The loops are exactly the first and second of each letter, the third and fourth, and so on, and no two share a letter. | |
 | Grip counts each pair of loops whose ends alternate, once. Loops that are nested or side by side never count. The list of grips has each such pair just once, and the chart is given that many dots (shapes/brackets.stet). | Where the dots go is only tested. |
 | The loops that run out are exactly those that grip no other. Each goes once, from the ferry's end. The rest remain, and have the grip of the whole. | Showing that, step by step, is only tested. |
-| Typed text is split into words at spaces and the seven marks, with A to Z made small and nothing else changed. The rope's letters are those words, end to end. | What counts as a space is Stet's `Char.is_space`. |
+| Typed text is split into words at spaces and the ten marks, with A to Z made small and nothing else changed. The rope's letters are those words, end to end. | What counts as a space is Stet's `Char.is_space`. |
 | A phrase can be tried against a tide exactly when it isn't empty, its words are in the locker, none is used twice, and it fits the rope. The practice rope takes any letters from A to Z that fit. | |
 | Once a word is typed at a berth, a reason is found exactly when the ferry can't pull, and it's a true one. It's "unfinished" exactly when the phrase fits the rope, and its only trouble is a last word that's still being typed and begins one from the locker. | The advice's wording and style are only tested. So are telling whether a space follows the last word, and which reason the practice rope gives. |
 | For a phrase that may be tied, the letters worked out for drawing are the letters that are judged. | This needs a locker's words to be plain letters, which is checked each time that one is stocked. That the page draws those letters is only tested. |

@@ -15,7 +15,7 @@ pub type Problem =
   | unfinished(Text)
 
 // Takes what was typed apart into words. Case doesn't matter, and , . ; : ! ? and - count as
-// spaces.
+// spaces. So do the dashes and the ellipsis that a phone makes from hyphens and full stops.
 pub fn words_in(typed: Str) -> List<Text> {
   claim result.map(word => word.bytes)
     == with_plain_spaces(typed.lower_ascii().char_list()).word_list()
@@ -25,7 +25,7 @@ pub fn words_in(typed: Str) -> List<Text> {
     invariant plain.bytes + with_plain_spaces(_rest.char_list())
       == with_plain_spaces(typed.lower_ascii().char_list())
 
-    is_mark = char is ',' | '.' | ';' | ':' | '!' | '?' | '-'
+    is_mark = char is ',' | '.' | ';' | ':' | '!' | '?' | '-' | '–' | '—' | '…'
     plain.push_char(if char.is_space() or is_mark { ' ' } else { char })
   }
 

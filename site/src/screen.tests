@@ -1,0 +1,47 @@
+import test_tabs { BoundingBox, BrowserTab, css, open_blank_tab, wait }
+
+with test_tabs
+
+fn open_phone() -> BrowserTab {
+  tab = open_blank_tab()
+  tab.add_touch_screen()
+  tab.resize(390, 664)
+  tab.visit("/")
+  tab.set_frame_rate(2)
+  tab.click("Today’s tide")
+  tab
+}
+
+fn scroll_to_harbor(tab: BrowserTab) {
+  tab.hover(css("#harbor > svg"))
+  tab.scroll_by(css("#harbor > svg"), 0.0, tab.bounding_box(css("#harbor")).y.floor())
+}
+
+fn is_on_screen(box: BoundingBox) -> Bool {
+  box.x >= 0.0 and box.y >= 0.0 and box.x + box.width <= 390.0 and box.y + box.height <= 664.0
+}
+
+// Hovering fails if something else is on top.
+fn expect_in_sight(tab: BrowserTab, selector: Str) {
+  for i, box in tab.bounding_boxes(css(selector)) {
+    expect is_on_screen(box)
+    tab.hover(css(":nth-child({i + 1} of {selector})"))
+  }
+}
+
+test "on a phone, night's tangle and locker stay in sight together as words are picked" {
+  set_time_limit(120s)
+  tab = open_phone()
+  tab.click("Night")
+  scroll_to_harbor(tab)
+  harbor = tab.bounding_box(css("#harbor"))
+  for word in ["aloft", "wade", "last", "rower"] {
+    tab.tap(word)
+    wait(3s)
+    expect_in_sight(tab, ".bead")
+    expect_in_sight(tab, ".locker > button")
+    expect tab.bounding_box(css("#harbor")) == harbor
+  }
+
+  expect tab.count(css(".bead")) == 18 and tab.count(css(".locker button")) == 12
+}

@@ -1,5 +1,7 @@
 import test_tabs { BoundingBox, BrowserTab, css, open_blank_tab, wait }
 
+import ./helpers { try_out }
+
 with test_tabs
 
 fn open_phone() -> BrowserTab {
@@ -44,4 +46,44 @@ test "on a phone, night's tangle and locker stay in sight together as words are 
   }
 
   expect tab.count(css(".bead")) == 18 and tab.count(css(".locker button")) == 12
+}
+
+// tangle.tests keeps every tangle inside the picture, so this holds whichever words are picked. The
+// sizes are those that letters can be read at, and words tapped at.
+test "on a phone, any berth's whole picture and locker are in sight together, at full size" {
+  set_time_limit(120s)
+  (section, berth) = each(
+    ("Lessons", "4"),
+    ("Today’s tide", "Dawn"),
+    ("Today’s tide", "Noon"),
+    ("Today’s tide", "Night"),
+  )
+
+  tab = open_phone()
+  tab.click(section)
+  tab.click(berth)
+  scroll_to_harbor(tab)
+  for word in tab.texts(css(".locker button")) {
+    tab.tap(word.lower_ascii())
+    wait(500ms)
+    picture = tab.bounding_box(css("#harbor > svg"))
+    expect is_on_screen(picture) and picture.width >= 366.0
+    for box in tab.bounding_boxes(css(".locker button")) {
+      expect is_on_screen(box) and not box.overlaps(picture)
+      expect box.width >= 118.0 and box.height >= 44.0
+    }
+  }
+}
+
+test "on a phone, nothing covers whatever has the focus, even while a toast shows" {
+  set_time_limit(120s)
+  tab = open_phone()
+  try_out(tab, "honest sheet")
+  tab.click("Copy results")
+  key = each("tab", "shift+tab")
+  while not tab.is_focused("Sound") and not tab.is_focused("Tie HONEST SHEET again") {
+    expect not tab.bounding_box(css(":focus")).overlaps(tab.bounding_box(css(".toast")))
+    tab.hover(css(":focus"))
+    tab.press(key)
+  }
 }

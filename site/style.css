@@ -47,6 +47,12 @@ h1 { font-size: 1.75rem; }
   .controls > .orders { order: -1; }
 }
 
+/* At the bottom of a phone, a toast would cover Copy results, which has the focus. */
+@media (max-width: 639px) {
+  .toasts { --toasts-inset: 1rem 1rem auto auto; }
+  :root:has(.toast) { scroll-padding-top: 6rem; }
+}
+
 /* Each loop is pinched with its own color of twine. A rope has room for ten loops. */
 .twine-0 { --twine: #e0492f; }
 .twine-1 { --twine: #1f86d6; }

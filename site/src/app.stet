@@ -5,10 +5,12 @@ import widgets/toasts
 import ./deck
 import ./log
 import ./rules/berth { Berth }
+import ./screen
 import ./sound
 import ./today
 import ./views/chart { Chart }
 import ./views/harbor { Harbor }
+import ./views/locker { Locker }
 import ./views/orders { Orders }
 import ./views/phrase_form { PhraseForm }
 import ./views/tries { Tries }
@@ -64,11 +66,7 @@ view Page() {
     </header>
     <main>
       <tabs.Panel id="jobs" class="quayside">
-        <div class="picture">
-          <Harbor/>
-          <Chart/>
-          <WordOrder/>
-        </div>
+        <Pictures/>
         <div class="controls">
           <Orders/>
           <PhraseForm/>
@@ -78,4 +76,19 @@ view Page() {
     </main>
     <toasts.ToastList/>
   </div>
+}
+
+// On a phone the locker comes straight after the harbor, so that both fit on the screen. It's moved
+// here and not in a style sheet, so that Tab goes in the order that things are seen.
+view Pictures() {
+  live gear_between = if screen.is_narrow { deck.berth?.gear } else { none }
+
+  <div class="picture">
+    <Harbor/>
+    if @gear_between is none { <Chart/><WordOrder/> }
+  </div>
+  if @gear_between is some(gear) {
+    <Locker gear={gear}/>
+    <div class="picture"><Chart/><WordOrder/></div>
+  }
 }

@@ -1,7 +1,7 @@
 // Follows the width of the window, so that a phone gets a narrower picture with larger letters.
 import ./shapes/stage { Stage, narrow_stage, wide_stage }
 
-var is_narrow = is_narrow_now()
+pub var is_narrow = is_narrow_now()
 
 pub live stage: Stage = if @is_narrow { narrow_stage } else { wide_stage }
 

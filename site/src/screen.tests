@@ -75,7 +75,7 @@ test "on a phone, any berth's whole picture and locker are in sight together, at
   }
 }
 
-test "on a phone, nothing covers whatever has the focus, even while a toast shows" {
+test "on a phone, nothing covers the control that has the focus, even while a toast shows" {
   set_time_limit(120s)
   tab = open_phone()
   try_out(tab, "honest sheet")
@@ -85,5 +85,19 @@ test "on a phone, nothing covers whatever has the focus, even while a toast show
     expect not tab.bounding_box(css(":focus")).overlaps(tab.bounding_box(css(".toast")))
     tab.hover(css(":focus"))
     tab.press(key)
+
+    // Tab also stops at the panel, which is no control but the whole of the game.
+    if tab.is_focused(css(".quayside")) { tab.press(key) }
+  }
+}
+
+test "the locker is in the form unless the screen is narrow, and keeps its picks as it moves" {
+  tab = open_phone()
+  tab.tap("moon")
+  for width in [640, 639, 1280] {
+    tab.resize(width, 664)
+    expect tab.count(css("form .locker")) == Int(width >= 640)
+    expect tab.texts(css(".locker [aria-pressed=true]")) == ["moon"]
+    expect tab.count(css(".chart")) == 1 and tab.texts(css(".tile")).join("") == "MOON"
   }
 }

@@ -1,7 +1,9 @@
 // Where the deckhand types a phrase, or picks its words from the locker.
 import ../deck
 import ../pull
-import ../rules/phrases { Gear, Problem }
+import ../rules/phrases { Problem }
+import ../screen
+import ./locker { Locker }
 
 pub view PhraseForm() {
   live problem = problem_to_show()
@@ -27,26 +29,11 @@ pub view PhraseForm() {
         {advice_on(@problem)}
       </small>
     </div>
-    if deck.berth is some(berth) { <Locker gear={berth.gear}/> }
+    if not screen.is_narrow and deck.berth is some(berth) { <Locker gear={berth.gear}/> }
     <button class="primary" disabled={deck.problem is not none} aria-disabled={pull.is_under_way}>
       "Let the ferry pull"
     </button>
   </form>
-}
-
-view Locker(gear: Gear) {
-  <div class="locker" role="group" aria-label="Locker">
-    for word in gear.locker {
-      <button
-        type="button"
-        aria-pressed={deck.words.has(word)}
-        class.crowded={not deck.words.has(word) and not gear.has_room(deck.words, word)}
-        on.click={deck.toggle(word)}
-      >
-        {word}
-      </button>
-    }
-  </div>
 }
 
 // On a phone, the harbor may have been scrolled out of sight.

@@ -1,4 +1,4 @@
-import test_tabs { BrowserTab, css, role, wait }
+import test_tabs { BrowserTab, css, open_tab, role, wait }
 
 import ../helpers { attributes_at, numbers_in, open_practice, open_today, report_of, try_out }
 import ../shapes/points { point }
@@ -120,4 +120,30 @@ test "nothing but the waves is painted over the letters, at any stage of a pull"
     wait(500ms)
     expect tab.count(css(".rope > .bead")) >= 4 and tab.count(on_top) == 0
   }
+}
+
+// Whether what's painted on top at this point of the picture matches the selector.
+fn shows_at(tab: BrowserTab, at: Point, selector: Str) -> Bool {
+  tab.point_at(css("#harbor > svg"), at.x, at.y)
+  tab.count(css("{selector}:hover")) > 0
+}
+
+// The point that's this far to one side of halfway between two others.
+fn beside(from: Point, to: Point, distance: F64) -> Point {
+  from.toward(to, 0.5).plus(to.minus(from).turned().times(distance / from.distance_to(to)))
+}
+
+test "the rope shows between ONION's letters from the first frame, and then they're pinched" {
+  tab = open_tab("/")
+  beads = places_of(tab, ".bead")
+  expect beads.size == 5 and beads[0].distance_to(beads[3]) > 300.0
+  for i in 1..5 {
+    across = [-4.0, 0.0, 4.0].map(distance => beside(beads[i - 1], beads[i], distance))
+    expect across.any(at => shows_at(tab, at, ":is(.edge, .hemp, .twists)"))
+  }
+
+  wait(2s)
+  settled = places_of(tab, ".bead")
+  expect shows_at(tab, beside(settled[0], settled[3], 19.0), ".pinch.twine-0")
+  expect shows_at(tab, beside(settled[1], settled[4], 19.0), ".pinch.twine-1")
 }

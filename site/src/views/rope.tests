@@ -147,3 +147,34 @@ test "the rope shows between ONION's letters from the first frame, and then they
   expect shows_at(tab, beside(settled[0], settled[3], 19.0), ".pinch.twine-0")
   expect shows_at(tab, beside(settled[1], settled[4], 19.0), ".pinch.twine-1")
 }
+
+// The rope is 12.5 wide, so a pinch has to be under a third of that. Letters are apart if there's
+// more than a sliver between their beads, whose middles are 30 apart when they touch.
+test "in every frame, a pinch is thin while its letters are apart, and whole once they've met" {
+  set_time_limit(120s)
+  (before, after) = each(("", "hoist honest"), ("hoist honest", "honest sheet"), ("noon", "onion"))
+  tab = open_practice()
+  tab.resize(each(390, 1280), 800)
+  tab.paste("Your phrase", before)
+  tab.set_frame_rate(10)
+  wait(2s)
+  tab.type("Your phrase", after)
+  var times_apart = 0
+  for _ in 0..6 {
+    for i, path in attributes_at(tab, ".pinch", "d") {
+      (from, to) = ends_of(path)
+      if from.distance_to(to) < 35.0 { continue }
+      times_apart += 1
+      expect not shows_at(tab, beside(from, to, 2.0), ":nth-child({i + 1} of .pinch)")
+    }
+
+    wait(100ms)
+  }
+
+  expect times_apart > 0
+  wait(2s)
+  for path in attributes_at(tab, ".pinch", "d") {
+    (from, to) = ends_of(path)
+    expect shows_at(tab, beside(from, to, 19.0), ".pinch")
+  }
+}

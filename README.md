@@ -67,6 +67,8 @@ Where the brief was silent:
   browser. A half-typed phrase isn't.
 - A press that comes less than half a second after one that gave a word of the bosun's gives nothing
   and logs nothing, whether it's by mouse, touch or key. So a double click costs one hint.
+- While a pair's letters are still apart, a thread of their color joins them. It swells into a pinch
+  when they meet.
 - On a screen under 640 pixels wide, the locker comes straight after the harbor, so that at 390 by 664
   the whole tangle and every word fit in view together. The rest may need a scroll. Nothing covers the
   control that has the focus, so toasts are at the top there.

@@ -5,17 +5,13 @@ path { fill: none; }
 .turn { fill: #ecc78a; stroke: #4a2f17; stroke-width: 1.8; }
 .spare { fill: #fffaf0; stroke: #4a2f17; stroke-width: 2; }
 
-.pinch {
-  stroke: var(--twine);
-  stroke-width: 40;
-  stroke-linecap: round;
-  animation: pinch 0.45s ease-in;
-}
+.pinch { stroke: var(--twine); stroke-width: 2.5; stroke-linecap: round; }
+.closed { stroke-width: 40; animation: pinch 0.45s ease-in; }
 
 .aside { opacity: 0.25; }
 .trace { stroke: var(--twine); stroke-width: 9; opacity: 0.85; }
 .bead { cursor: default; user-select: none; }
-.slipping { animation: slip 0.9s ease-in forwards; }
+.closed.slipping { animation: slip 0.9s ease-in forwards; }
 
 .bead circle { fill: #fffaf0; stroke: #4a2f17; stroke-width: 1.5; }
 .bead text { fill: #22303f; font-size: 19px; font-weight: 700; text-anchor: middle; }

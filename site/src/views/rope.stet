@@ -7,6 +7,9 @@ import ../shapes/points { Point }
 import ../shapes/tangle { Rope, bead_radius, point_of }
 import ../tracing
 
+// Pinched beads touch, but they part a little as the rope swings, which mustn't open their pinch.
+const closed_within = 2.0 * bead_radius + 4.0
+
 pub view RopeDrawing(chain: [Point], rope: Rope, is_tied: Bool) {
   <g class="rope">
     // Drawing every other span first makes the rope weave over and under itself.
@@ -59,11 +62,15 @@ view Turns(at: Point) {
   </g>
 }
 
+// A pinch is only a thread until its letters meet, so that it doesn't hide the rope between them.
 view Pinch(chain: [Point], one: Loop, number: Int) {
+  (from, to) = (chain[point_of(one.start)], chain[point_of(one.end)])
+
   <path
     class="pinch twine-{number}"
+    class.closed={from.distance_to(to) < closed_within}
     class.aside={tracing.is_aside(one)}
     class.slipping={pull.slipping == one}
-    d="M{chain[point_of(one.start)].written()}L{chain[point_of(one.end)].written()}"
+    d="M{from.written()}L{to.written()}"
   />
 }

@@ -1,6 +1,6 @@
-import test_tabs { BrowserTab, css, open_tab }
+import test_tabs { BrowserTab, css, open_blank_tab, open_tab }
 
-import ./helpers { open_today, text_at }
+import ./helpers { open_today, text_at, try_out }
 
 with test_tabs
 
@@ -71,4 +71,22 @@ test "a tab that hasn't heard of another's hints and tries doesn't take them bac
   tab.reload()
   expect text_at(tab, ".tries .hint") == "The bosun would begin with ALOFT WADE."
   expect tab.count(css(".tries li")) == 3
+}
+
+const notice = "Your saved log couldn’t be read, so you’re starting afresh."
+
+fn open_with(saved: Str?) -> BrowserTab {
+  tab = open_blank_tab()
+  tab.store(:local, "logbook", saved)
+  tab.visit("/")
+  tab
+}
+
+test "a player is told that their log couldn't be read, and its text is kept" {
+  tab = open_with("garbage")
+  expect tab.is_visible(notice) and tab.is_visible("Interlocking loops grip")
+  try_out(tab, "onion")
+  tab.reload()
+  expect not tab.is_visible(notice) and medals_in(tab) == ["perfect", "none", "none", "none"]
+  expect tab.stored(:local, "logbook.unread") == "garbage"
 }

@@ -75,9 +75,9 @@ test "a tab that hasn't heard of another's hints and tries doesn't take them bac
 
 const notice = "Your saved log couldn’t be read, so you’re starting afresh."
 
-fn open_with(saved: Str?) -> BrowserTab {
+fn open_with(text: Str?) -> BrowserTab {
   tab = open_blank_tab()
-  tab.store(:local, "logbook", saved)
+  tab.store(:local, "logbook", text)
   tab.visit("/")
   tab
 }
@@ -89,4 +89,25 @@ test "a player is told that their log couldn't be read, and its text is kept" {
   tab.reload()
   expect not tab.is_visible(notice) and medals_in(tab) == ["perfect", "none", "none", "none"]
   expect tab.stored(:local, "logbook.unread") == "garbage"
+}
+
+test "the notice shows each time that the page opens on a log that it can't read, and only then" {
+  (text, is_readable) = each<(Text?, Bool)>(
+    (none, true),
+    (sample, true),
+    (`{"entries": {}}`, true),
+    ("", false),
+    ("null", false),
+    ("[]", false),
+    (sample[..sample.size / 2], false),
+    (sample.replace("moored", "sunk"), false),
+    (sample.replace(`"hints": 3`, `"hints": 300`), false),
+  )
+
+  tab = open_with(text)
+  for _ in 0..2 {
+    expect tab.is_visible(notice) == not is_readable
+    expect tab.stored(:local, "logbook") == text
+    tab.reload()
+  }
 }

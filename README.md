@@ -15,8 +15,6 @@ It's written in Stet, whose pages are experimental. It has been tried only in Ch
 
 The brief is silent on these, so each is left as it was built.
 
-- **Should a player be told that their saved log couldn't be read?** They start again at the lessons
-  with no notice. The old text is kept under `logbook.unread`, and nothing brings it back.
 - **Should a saved log be judged again?** One that's edited by hand can show any medal or grip, and
   Copy results passes that on. Judging it would cost old medals if words.txt ever changed.
 - **Is the log worth moving to safer storage?** Stet's guide says that a browser that's killed can lose
@@ -73,6 +71,9 @@ Where the brief was silent:
   the whole tangle and every word fit in view together. The rest may need a scroll. Nothing covers the
   control that has the focus, so toasts are at the top there.
 - A try or a hint that's been logged stays logged, so a later, worse try never costs a medal.
+- Whenever the page opens on a saved log that it can't read, it says so, and starts afresh. The notice
+  stays until the first try or hint is saved. The old text is then kept under `logbook.unread`, though
+  nothing brings it back.
 
 ## What's proved
 

@@ -10,6 +10,9 @@ import ./rules/summary { summary_of }
 
 live saved = storage.slot("logbook", Logbook())
 
+// This lasts until the next save, which first copies the old text to "logbook.unread".
+pub live is_unreadable = @saved.is_unreadable
+
 pub fn entry_for(job: Job) -> Entry { @saved.value.entry(job.log_name()) }
 
 // Whether the player has done nothing yet but lessons.

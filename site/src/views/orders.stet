@@ -22,6 +22,11 @@ pub view Orders() {
   }
 
   <section id="orders" class="orders">
+    if log.is_unreadable {
+      <p class="alert warning" role="alert">
+        "Your saved log couldn’t be read, so you’re starting afresh."
+      </p>
+    }
     match deck.job {
       :lesson(lesson) => <LessonOrders chosen={lesson}/>
       :sailing(day, _) => <SailingOrders day={day}/>

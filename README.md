@@ -86,8 +86,8 @@ that it ends. The claims are in site/src/rules, apart from the two that name ano
 | Grip counts each pair of loops whose ends alternate, once. Loops that are nested or side by side never count. The list of grips has each such pair just once, and the chart is given that many dots (shapes/brackets.stet). | Where the dots go is only tested. |
 | The loops that run out are exactly those that grip no other. Each goes once, from the ferry's end. The rest remain, and have the grip of the whole. | Showing that, step by step, is only tested. |
 | Typed text is split into words at spaces and the ten marks, with A to Z made small and nothing else changed. The rope's letters are those words, end to end. | What counts as a space is Stet's `Char.is_space`. |
-| A phrase can be tried against a tide exactly when it isn't empty, its words are in the locker, none is used twice, and it fits the rope. The practice rope takes any letters from A to Z that fit. | |
-| Once a word is typed at a berth, a reason is found exactly when the ferry can't pull, and it's a true one. It's "unfinished" exactly when the phrase fits the rope, and its only trouble is a last word that's still being typed and begins one from the locker. | The advice's wording and style are only tested. So are telling whether a space follows the last word, and which reason the practice rope gives. |
+| A phrase can be tried against a tide exactly when it isn't empty, its words are in the locker, none is used twice, and it fits the rope. The practice rope takes any letters from A to Z that fit, and finds a true reason for refusing any others. | |
+| Once a word is typed at a berth, a reason is found exactly when the ferry can't pull, and it's a true one. It's "unfinished" exactly when the phrase fits the rope, and its only trouble is a last word that's still being typed and begins one from the locker. | The advice's wording and style are only tested. So is telling whether a space follows the last word. |
 | For a phrase that may be tied, the letters worked out for drawing are the letters that are judged. | This needs a locker's words to be plain letters, which is checked each time that one is stocked. That the page draws those letters is only tested. |
 | A phrase holds exactly when its remaining grip meets the demand, and is perfect exactly when it equals the bosun's. | The words of the verdict are only tested. |
 | No phrase that may be tied has more grip than the bosun's, or as much from less rope. | |

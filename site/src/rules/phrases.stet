@@ -155,6 +155,15 @@ pub fn practice_problem(words: [Text], rope_length: Size) -> Problem? {
     letters_that_fit(words, rope_length) == letters_of(words).bytes
   }
 
+  // The reason that's given is a true one.
+  claim match result {
+    none => true
+    some(:no_words) => rope_for(words) == 0
+    some(:not_letters) => any letter in letters_of(words).bytes { not ('a' <= letter <= 'z') }
+    some(:too_long(extra)) => extra > 0 and rope_for(words) == rope_length + extra
+    else => false
+  }
+
   letters = letters_of(words)
   if letters.is_empty() { return :no_words }
   if letters.bytes.any(letter => letter is not 'a'..='z') { return :not_letters }

@@ -11,19 +11,6 @@ ferry pulls, the loose loops run out one by one, and you see whether the rest ho
 
 It's written in Stet, whose pages are experimental. It has been tried only in Chromium.
 
-## Open questions
-
-The brief is silent on these, so each is left as it was built.
-
-- **Should a saved log be judged again?** One that's edited by hand can show any medal or grip, and
-  Copy results passes that on. Judging it would cost old medals if words.txt ever changed.
-- **Is the log worth moving to safer storage?** Stet's guide says that a browser that's killed can lose
-  a minute of saves, and that two tabs that save within a few milliseconds can lose one.
-  `storage.records` guards against both, but every player's log would have to be moved into it.
-- **May the rim of a bead be cut off on a phone?** At the picture's left edge it can lose about a pixel,
-  though its letter stays whole. That's very rare with a locker's words, and about 1 in 300 with random
-  letters on the practice rope.
-
 ## How to play
 
 - **Lessons** teach the rules on four small ropes. A newcomer starts there.
@@ -43,7 +30,7 @@ From the brief:
 2. Grip is the exact number of pairs of loops whose ends alternate.
 3. The tide never demands more grip than a known phrase achieves on that length of rope.
 
-Where the brief was silent:
+Beyond the brief:
 
 - Each sailing has a locker of 8, 10 or 12 words, drawn from 577 built-in ones, and each may be used
   once. With a whole dictionary, PLANT PLANTS would be the answer to everything. A locker is
@@ -75,6 +62,15 @@ Where the brief was silent:
   stays until the first try or hint is saved. The old text is then kept under `logbook.unread`, though
   nothing brings it back.
 
+## Limits
+
+- **A saved log that can be read is believed.** Its tries aren't judged again, so one that's edited by
+  hand can show any medal or grip, and Copy results passes that on.
+- **The log is kept in the browser's local storage.** Stet's guide says that a browser that's killed can
+  lose a minute of saves there, and that two tabs that save within a few milliseconds can lose one.
+- **A bead's rim may lose a pixel** at the picture's left edge on a phone, though its letter stays whole.
+  That's very rare with a locker's words, and about 1 in 300 with random letters on the practice rope.
+
 ## What's proved
 
 These hold for every input, in each call that returns. Nothing proves that a call doesn't panic, or
@@ -94,15 +90,14 @@ that it ends. The claims are in site/src/rules, apart from the two that name ano
 | Every tide demands at least 1, and no more than the grip of the bosun's phrase, which may be tied on that rope. So every sailing and lesson can be won. Any locker that has a phrase with some grip makes a berth. | That a good enough locker is found for every day is only tested. |
 | A sailing has its own length of rope, only built-in words, and enough grip in its locker. It demands that day's share of the bosun's grip, rounded up. The share is 55% at the quarters, and rises to 85% at the new and the full moon. | The moon's phase on a date, the figures for each sailing and the size of its locker are only tested. |
 | Picking a locker's word that fits the rope puts it in or takes it out, and never turns a phrase that may be tied into one that may not, unless it leaves it empty. The other words stay in order, and only as many come off the end as have to. | What a pick does to a phrase that has a mistake or a half-typed word in it is only tested. |
-| No method of the logbook loses or changes a try, or lowers a count of hints. Logging at one berth leaves the others alone, and the same try isn't logged twice. A berth's medal is the best outcome among its tries. | That the page saves this logbook, and never puts another in its place, is only tested. So is each berth's having a name of its own. The browser can lose a save (see Open questions). |
+| No method of the logbook loses or changes a try, or lowers a count of hints. Logging at one berth leaves the others alone, and the same try isn't logged twice. A berth's medal is the best outcome among its tries. | That the page saves this logbook, and never puts another in its place, is only tested. So is each berth's having a name of its own. The browser can lose a save (see Limits). |
 | The page logs only tries that a berth has judged (app.stet). | It covers `log.record`, which is the one way to log a try today, and rests on Stet's experimental model of pages. That it's the berth on show is only tested. |
 
 ## What's checked as it runs
 
 The page panics if a locker has a word that isn't plain letters, if a lesson's locker has no grip in
 it, or if a rope is laid out with more letters than it has room for. A saved log that can't be read is
-set aside, and the game starts with an empty one. One that can be read is believed, and its tries
-aren't judged again.
+set aside, and the game starts with an empty one.
 
 ## What's only tested
 
@@ -111,14 +106,17 @@ aren't judged again.
 - The moon's phase, against eclipses from 1919 to 2186, and the names of the tides.
 - That a pull is about the phrase and the berth on show, and that the loops still drawn have all of the
   grip. These are `tested claim`s in deck.stet and pull.stet, tried after each event in the page tests.
-- Saving and sharing the log. site/src/log_sample.json is a log as players' browsers hold it.
+- Saving and sharing the log, and the notice for one that can't be read. site/src/log_sample.json is a
+  log as players' browsers hold it.
+- The half second between hints, by mouse, touch and key.
 - All that's drawn. Generated tangles, on each length of rope and at each stage of a pull, have to keep
   the middle of the rope in the picture, with pinched letters touching and no letter hiding another.
   Nothing but the waves may be painted over a letter. The rope, its pinches, the chart's brackets and
-  dots, the moons and the tide table's water are read back from the page. Nothing checks the scenery,
-  or how the style sheets make it all look.
+  dots, the moons and the tide table's water are read back from the page, and so is how wide a pinch
+  is painted as it closes. Nothing checks the scenery, or the rest of how it all looks.
 - The page itself: typing, picking, dragging, tracing by pointer and by key, interrupted pulls, reloads,
-  two tabs, midnight and phones. A test plays the sounds, but nothing checks how they sound.
+  two tabs, midnight, and what a phone has in view. A test plays the sounds, but nothing checks how they
+  sound.
 
 ## The code
 
@@ -133,4 +131,4 @@ The page uses Stet's look, icons, tabs, dialog, toasts and extra/sortable. It le
 that might seem to fit. The combobox would cover the locker, which already shows every word that can be
 picked. The tide table is a calendar of buttons, and the tries are a short list, so neither needs
 extra/data_table. And what a loop grips is said in the commentary, since a tooltip would cover the
-tangle.
+tangle. The notice of an unreadable log isn't a toast, which would fade or lie over the controls.

@@ -20,6 +20,8 @@ It's written in Stet, whose pages are experimental. It has been tried only in Ch
   to it on the chart, to trace its loop.
 - Meeting the tide earns an anchor, and matching the bosun's best earns a star. The bosun will give
   that phrase away a word at a time.
+- The **mate** helps with your own phrase instead. Letters that would pair are marked in the locker,
+  each try is told how many changes it is from the goal, and Ask the mate says what to change.
 - The **tide table** opens any day of the last four weeks, and **Practice** takes any 20 letters.
 
 ## The rules
@@ -57,10 +59,27 @@ Beyond the brief:
 - On a screen under 640 pixels wide, the locker comes straight after the harbor, so that at 390 by 664
   the whole tangle and every word fit in view together. The rest may need a scroll. Nothing covers the
   control that has the focus, so toasts are at the top there.
-- A try or a hint that's been logged stays logged, so a later, worse try never costs a medal.
+- A try, a hint or a nudge that's been logged stays logged, so a later, worse try never costs a medal.
 - Whenever the page opens on a saved log that it can't read, it says so, and starts afresh. The notice
   stays until the first try or hint is saved. The old text is then kept under `logbook.unread`, though
   nothing brings it back.
+
+The mate works at every sailing and lesson, but not on the practice rope:
+
+- In each locker word that isn't in the phrase, the letters are marked that would pair with one now
+  drawn on the rope if the word came next, whether or not there's room. Half-typed letters count, and
+  any that overrun the rope don't. A marked word still reads as a word, on screen and aloud.
+- The goal is any phrase that holds, until the berth has an anchor. Then it's any that matches the
+  bosun's grip. Once the berth has a star, there's no count and no nudge.
+- A change moves one word to another place, takes one out, swaps one in its place for a locker word that
+  isn't in the phrase, or puts such a word in anywhere. It has to leave a phrase that may be tied.
+- The count is exactly the fewest changes that reach the goal. It's free, and it's shown in the harbor
+  and announced whenever the phrase is one of the berth's logged tries, unless the ferry is pulling.
+- Ask the mate is there whenever the count is. Of the changes that bring the goal one nearer, the nudge
+  names the one that leaves the most grip. Ties go by the order of the four kinds above, and then to the
+  word nearest the quay. It never names a word that isn't in the phrase, or a place, and alters nothing.
+- A nudge is logged once for each phrase at a berth. From then on it's shown with that phrase's count,
+  for the goal at that time. It's no hint, and costs no medal. Copy results counts a sailing's nudges.
 
 ## Limits
 

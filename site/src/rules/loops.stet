@@ -5,7 +5,7 @@ pub data Loop { start: Size, end: Size } where start < end
 
 // Whether the letters at these places are the first and second of their kind, or the third and
 // fourth, and so on.
-spec fn are_partners(letters: [u8], start: Int, end: Int) -> Bool {
+pub spec fn are_partners(letters: [u8], start: Int, end: Int) -> Bool {
   0 <= start < end < letters.size
     and letters[start] == letters[end]
     and seen_before(letters, start) % 2 == 0

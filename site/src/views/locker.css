@@ -15,6 +15,18 @@
 
 .locker button:hover { filter: brightness(1.04); }
 
+.locker small { grid-column: 1 / -1; color: var(--muted-foreground); }
+
+/* A mark takes up no room, so that its word keeps its shape. */
+.locker mark {
+  padding: 0;
+  border-radius: 0;
+  background: none;
+  color: light-dark(#a3280f, #ffd873);
+  text-decoration: underline 2px;
+  text-underline-offset: 3px;
+}
+
 /* There's no room for this word, so picking it takes another off. */
 .locker .crowded { border-style: dashed; background: none; box-shadow: none; font-weight: 500; }
 

@@ -1,9 +1,26 @@
 // The mate finds the fewest changes that take a phrase to the goal, and which to make first.
 import ./berth { Berth }
 import ./changes { Change, Step, steps_from }
+import ./logbook { Entry }
 import ./phrases { Gear, grip_in, grip_of }
 
 pub type Goal = holding | bosuns_best
+
+// The mate only helps with a phrase that has been tried at the berth, and only until it has a star.
+pub fn goal_for(entry: Entry, words: [Text]) -> Goal? {
+  claim (result is not none) == (entry.trials.any(trial => trial.words == words)
+    and entry.trials.all(trial => trial.outcome != :perfect))
+  claim if result is some(goal) {
+    (goal == :holding) == entry.trials.all(trial => trial.outcome == :adrift)
+  }
+
+  if not entry.trials.any(trial => trial.words == words) { return none }
+  match try entry.standing() {
+    :adrift => :holding
+    :moored => :bosuns_best
+    :perfect => none
+  }
+}
 
 // All that the mate tells of a change. It has no place in it, and no word that's brought in.
 pub type Nudge = move(Text) | take_out(Text) | swap(Text) | put_in

@@ -9,6 +9,7 @@ import ../shapes/points { Point }
 import ../shapes/stage { stage_height }
 import ../shapes/tangle { Rope, lay_out }
 import ./ferry { Ferry }
+import ./mate { Mate }
 import ./report { Report }
 import ./rope { RopeDrawing }
 import ./scenery { Backdrop, Foreground, Quay }
@@ -29,6 +30,7 @@ pub view Harbor() {
       <Foreground stage={screen.stage}/>
     </svg>
     <Report/>
+    if deck.berth is not none { <Mate/> }
   </div>
 }
 

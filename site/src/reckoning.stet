@@ -1,0 +1,44 @@
+// What the mate makes of the phrase on the rope.
+import worker
+
+import ./deck
+import ./log
+import ./pull
+import ./rules/jobs { Job }
+import ./rules/logbook { Entry }
+import ./rules/mate { Advice, Goal, advice_for, goal_for }
+
+data Question { job: Job, words: List<Text>, goal: Goal }
+
+// An answer is kept under its question, so it can never be shown for another phrase or goal.
+var answers = Map<Question, Advice?>()
+
+// The mate starts to work as the pull begins, so that the count is ready with the verdict.
+live question: Question? = {
+  var entry = log.entry_for(deck.job)
+  if pull.is_under_way and deck.berth?.try_phrase(deck.words) is some(trial) {
+    entry.trials.push(trial)
+  }
+
+  goal_for(entry, deck.words).map(goal => Question { job: deck.job, words: deck.words, goal })
+}
+
+pub live shown: (Goal, Advice)? = answer_to_show()
+
+fn answer_to_show() -> (Goal, Advice)? {
+  if pull.is_under_way { return none }
+  asked = try @question
+  (asked.goal, try try @answers.get(asked))
+}
+
+// A search can go through thousands of phrases, so it's kept off the page's own thread, unless the
+// worker's script can't be loaded.
+task find_answer {
+  restart on @question
+
+  asked = @question else return
+  berth = deck.berth else return
+  if @answers.has(asked) { return }
+  answer = await worker.run(() => advice_for(berth, asked.words, asked.goal))
+  @answers[asked] = answer else advice_for(berth, asked.words, asked.goal)
+}

@@ -1,0 +1,21 @@
+/* This keeps its height while it's empty, so that the locker doesn't jump as words are picked. */
+.mate {
+  position: relative;
+  display: flex;
+  gap: 8px;
+  align-items: center;
+  justify-content: space-between;
+  min-height: 44px;
+  margin-top: -10px;
+  padding: 0 18px 6px;
+  background: var(--deep);
+  color: #fff;
+}
+
+p { margin: 0; line-height: 1.25; }
+.count { color: #ffd873; }
+
+@media (max-width: 639px) {
+  .mate { min-height: 48px; margin-top: -8px; padding: 0 12px 2px; }
+  p { font-size: 0.85rem; line-height: 1.2; }
+}

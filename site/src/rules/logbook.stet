@@ -3,12 +3,13 @@ import json { Json }
 
 import ./berth { Outcome, Trial }
 
-// `hints` is how many words of the bosun's phrase the player has asked to see.
-pub data Entry { trials: List<Trial> = [], hints: u8 = 0 }
+// `hints` is how many words of the bosun's phrase the player has asked to see, and `nudged` has
+// each phrase that they've asked the mate about.
+pub data Entry { trials: List<Trial> = [], hints: u8 = 0, nudged: List<List<Text>> = [] }
 Entry is Json
 
 pub type Logbook { pub readonly entries: Map<Text, Entry> = Map() }
-  // Whatever is logged later, a try is never lost or changed, and a hint is never taken back.
+  // Whatever is logged later, no try or nudge is lost or changed, and no hint is taken back.
   claim every method {
     every name: Text { @entry(name).follows((old self).entry(name)) }
   }
@@ -16,7 +17,9 @@ pub type Logbook { pub readonly entries: Map<Text, Entry> = Map() }
 pub Logbook is Json
 
 spec fn Entry.follows(self, earlier: Entry) -> Bool {
-  earlier.trials.is_prefix_of(@trials) and earlier.hints <= @hints
+  earlier.trials.is_prefix_of(@trials)
+    and earlier.hints <= @hints
+    and earlier.nudged.is_prefix_of(@nudged)
 }
 
 pub fn Logbook.new() -> Logbook { Logbook {} }
@@ -33,7 +36,7 @@ pub fn Logbook.record(edit self, berth_name: Str, trial: Trial) {
   spec before = (old self).entry(berth_name)
   claim @entry(berth_name).trials
     == if before.trials.has(trial) { before.trials } else { before.trials + [trial] }
-  claim @entry(berth_name).hints == before.hints
+  claim @entry(berth_name).hints == before.hints and @entry(berth_name).nudged == before.nudged
   claim @differs_only_at(berth_name, old self)
 
   @entries.get_or_insert(berth_name, Entry {}).record(trial)
@@ -42,7 +45,7 @@ pub fn Logbook.record(edit self, berth_name: Str, trial: Trial) {
 // A phrase that's pulled a second time is still only one try.
 fn Entry.record(edit self, trial: Trial) {
   claim @trials == if old @trials.has(trial) { old @trials } else { old @trials + [trial] }
-  claim @hints == old @hints
+  claim @hints == old @hints and @nudged == old @nudged
 
   if not @trials.has(trial) { @trials.push(trial) }
 }
@@ -55,6 +58,18 @@ pub fn Logbook.note_hints(edit self, berth_name: Str, hints: u8) {
 
   edit entry = @entries.get_or_insert(berth_name, Entry {})
   entry.hints = max(entry.hints, hints)
+}
+
+// A phrase has one nudge, however often it's asked for. That costs no hint, and no medal.
+pub fn Logbook.note_nudge(edit self, berth_name: Str, words: List<Text>) {
+  spec before = (old self).entry(berth_name)
+  claim @entry(berth_name).nudged
+    == if before.nudged.has(words) { before.nudged } else { before.nudged + [words] }
+  claim @entry(berth_name).trials == before.trials and @entry(berth_name).hints == before.hints
+  claim @differs_only_at(berth_name, old self)
+
+  edit entry = @entries.get_or_insert(berth_name, Entry {})
+  if not entry.nudged.has(words) { entry.nudged.push(words) }
 }
 
 // The best that has come of any try, so that a later, worse one takes nothing away.

@@ -20,3 +20,16 @@ test "a lower count of hints doesn't replace a higher one" {
   book.note_hints("dawn", 1)
   expect book.entry("dawn").hints == 3 and book.entry("noon").hints == 0
 }
+
+test "a phrase is nudged once at a berth, and later tries and hints leave its nudge alone" {
+  var book = Logbook {}
+  book.note_nudge("dawn", weak.words)
+  book.note_nudge("dawn", strong.words)
+  book.note_nudge("dawn", weak.words)
+  book.note_nudge("noon", weak.words)
+  book.record("dawn", weak)
+  book.note_hints("dawn", 1)
+  expect book.entry("dawn")
+    == Entry { trials: [weak], hints: 1, nudged: [weak.words, strong.words] }
+  expect book.entry("noon") == Entry { nudged: [weak.words] }
+}

@@ -23,5 +23,7 @@ fn result_of(entry: Entry) -> Text {
 
   tries = entry.trials.size.with_noun("try", "tries")
   help = if entry.hints > 0 { ", {Int(entry.hints).with_noun("hint", "hints")}" } else { "" }
-  "{sign} grip {best.grip}, {tries}{help}"
+  nudged = entry.nudged.size
+  nudges = if nudged > 0 { ", {nudged.with_noun("nudge", "nudges")}" } else { "" }
+  "{sign} grip {best.grip}, {tries}{help}{nudges}"
 }

@@ -31,3 +31,8 @@ pub fn note_hints(job: Job, hints: u8) {
   name = job.log_name()
   @saved.change(book => book.note_hints(name, hints))
 }
+
+pub fn note_nudge(job: Job, words: List<Text>) {
+  name = job.log_name()
+  @saved.change(book => book.note_nudge(name, words))
+}

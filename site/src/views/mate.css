@@ -15,6 +15,9 @@
 p { margin: 0; line-height: 1.25; }
 .count { color: #ffd873; }
 
+button, button:hover { flex: none; border: 1px solid #ffffffa0; background: #ffffff1f; color: #fff; }
+button:focus-visible { outline-color: #ffd873; }
+
 @media (max-width: 639px) {
   .mate { min-height: 48px; margin-top: -8px; padding: 0 12px 2px; }
   p { font-size: 0.85rem; line-height: 1.2; }

@@ -1,4 +1,4 @@
-import test_tabs { BrowserTab, css, wait }
+import test_tabs { BrowserTab, css, open_tab, wait }
 
 import ../helpers { open_practice, open_today, report_of, text_at, try_out }
 
@@ -8,6 +8,22 @@ with test_tabs
 fn mate_says(tab: BrowserTab) -> Text {
   wait(50ms)
   text_at(tab, "#harbor .mate [role=status]")
+}
+
+fn ask_mate(tab: BrowserTab) -> Text {
+  phrase = tab.value("Your phrase")
+  tab.click("Ask the mate")
+  expect tab.value("Your phrase") == phrase
+  mate_says(tab)
+}
+
+fn is_mate_silent(tab: BrowserTab) -> Bool {
+  mate_says(tab) == "" and not tab.is_visible("Ask the mate")
+}
+
+fn result_line(tab: BrowserTab, line: Int) -> Text {
+  tab.click("Copy results")
+  (tab.copied() else "").lines()[line]
 }
 
 fn open_night() -> BrowserTab {
@@ -20,11 +36,12 @@ fn open_night() -> BrowserTab {
 test "the count comes with the verdict, and is away while the ferry pulls again" {
   tab = open_night()
   tab.type("Your phrase", "aloft wade last snail")
-  expect mate_says(tab) == ""
+  expect is_mate_silent(tab)
   for _ in 0..2 {
     tab.press("enter")
     always(
-      () => tab.count(css(".count")) == Int(report_of(tab).starts_with("Adrift!")),
+      () => tab.count(css(".count, .mate button"))
+        == 2 * Int(report_of(tab).starts_with("Adrift!")),
       () => wait(8s),
     )
     expect report_of(tab) == "Adrift! A grip of 5 is 5 short of the tide."
@@ -60,7 +77,7 @@ test "a count is only for a phrase that's logged at this berth" {
 
   tab.click("Noon")
   tab.type("Your phrase", "moon old")
-  expect mate_says(tab) == ""
+  expect is_mate_silent(tab)
   tab.click("Dawn")
   expect mate_says(tab) == "2 changes from holding."
 }
@@ -72,7 +89,7 @@ test "a pull that's called off gives no count away" {
   wait(500ms)
   tab.click("old")
   tab.click("old")
-  expect mate_says(tab) == ""
+  expect is_mate_silent(tab)
 }
 
 test "the goal follows the berth's medal, even one that another tab earns" {
@@ -83,7 +100,7 @@ test "the goal follows the berth's medal, even one that another tab earns" {
   try_out(other, "honest sheet")
   expect mate_says(tab) == "2 changes from the bosun’s best."
   try_out(other, "hoist honest")
-  expect mate_says(tab) == "" and mate_says(other) == ""
+  expect is_mate_silent(tab) and is_mate_silent(other)
 }
 
 test "the practice rope has no mate" {
@@ -98,5 +115,118 @@ test "a try that was put in the log by hand, and makes no sense, gets no count" 
   trial = `{"words": ["` + word.replace(" ", `", "`) + `"], "grip": 0, "outcome": "adrift"}`
   tab.store(:local, "logbook", `{"entries": {"2027-03-01 dawn": {"trials": [` + trial + "]}}}")
   tab.click("Tie {word.upper_ascii()} again")
-  expect mate_says(tab) == ""
+  expect is_mate_silent(tab)
+}
+
+test "the mate nudges each of dawn's tries, until there's a star" {
+  set_time_limit(120s)
+  tab = open_today()
+  for (phrase, count, nudge) in [
+    ("bait moon old", "3 changes from holding.", "The mate would take out BAIT."),
+    ("moon old", "2 changes from holding.", "The mate would swap MOON for another word."),
+    ("hoist old", "1 change from holding.", "The mate would swap OLD for another word."),
+  ] {
+    try_out(tab, phrase)
+    expect mate_says(tab) == count
+    expect ask_mate(tab) == "{count} {nudge}"
+  }
+
+  try_out(tab, "hoist honest")
+  expect is_mate_silent(tab)
+  tab.click("Tie MOON OLD again")
+  expect is_mate_silent(tab)
+  expect result_line(tab, 1) == "Dawn: ⭐ grip 6, 4 tries, 3 nudges"
+}
+
+test "the nudge is for the change that leaves the most grip, and then the word nearest the quay" {
+  tab = open_night()
+  try_out(tab, "aloft wade last snail")
+  expect ask_mate(tab) == "1 change from holding. The mate would swap SNAIL for another word."
+  try_out(tab, "aloft last wade rower")
+  expect ask_mate(tab) == "1 change from the bosun’s best. The mate would move LAST."
+}
+
+test "the bosun's grip is still the goal after a try that goes adrift" {
+  tab = open_night()
+  try_out(tab, "trawler aloft wade")
+  expect ask_mate(tab)
+    == "2 changes from the bosun’s best. The mate would swap TRAWLER for another word."
+  try_out(tab, "rower aloft wade")
+  expect report_of(tab) == "Adrift! A grip of 8 is 2 short of the tide."
+  expect ask_mate(tab) == "1 change from the bosun’s best. The mate would put in another word."
+}
+
+test "a nudge is logged once, is no hint, and comes back unasked for the goal at that time" {
+  said = "1 change from holding. The mate would swap SHEET for another word."
+  tab = open_today()
+  try_out(tab, "hoist sheet")
+  tab.double_click("Ask the mate")
+  expect mate_says(tab) == said and text_at(tab, ".tries .hint") == ""
+  expect tab.is_focused("Ask the mate")
+  tab.click("sheet")
+  expect is_mate_silent(tab)
+  tab.reload()
+  tab.click("Tie HOIST SHEET again")
+  expect mate_says(tab) == said
+  tab.click("Ask the bosun")
+  try_out(tab, "honest sheet")
+  expect mate_says(tab) == "1 change from the bosun’s best."
+  tab.click("Tie HOIST SHEET again")
+  expect mate_says(tab) == said.replace("holding", "the bosun’s best")
+  expect result_line(tab, 1) == "Dawn: ⚓ grip 4, 2 tries, 1 hint, 1 nudge"
+}
+
+test "the mate helps in the lessons" {
+  (lesson, phrase, nudge) = each(
+    ("2", "redder", "The mate would swap REDDER for another word."),
+    ("4", "boat", "The mate would put in another word."),
+  )
+
+  tab = open_tab("/")
+  tab.click(lesson)
+  try_out(tab, phrase)
+  expect ask_mate(tab) == "1 change from holding. {nudge}"
+}
+
+const log_from_before_the_mate = `{"entries": {"2027-03-01 night": {"hints": 2, "trials": [`
+  + `{"words": ["wade", "last", "rower", "aloft"], "grip": 14, "outcome": "moored"}]}}}`
+
+test "a log from before there was a mate opens whole, and its tries get counts" {
+  tab = open_tab("/")
+  tab.store(:local, "logbook", log_from_before_the_mate)
+  tab.reload()
+  tab.click(css(".segmented button", text: "Night"))
+  expect tab.count(css(".alert")) == 0
+  expect result_line(tab, 3) == "Night: ⚓ grip 14, 1 try, 2 hints"
+  tab.click("Tie WADE LAST ROWER ALOFT again")
+  expect mate_says(tab) == "1 change from the bosun’s best."
+  expect ask_mate(tab) == "1 change from the bosun’s best. The mate would move WADE."
+  expect result_line(tab, 3) == "Night: ⚓ grip 14, 1 try, 2 hints, 1 nudge"
+}
+
+test "two tabs share their nudges, and one's try or hint doesn't lose the other's" {
+  first = open_today()
+  second = open_today()
+  try_out(first, "moon old")
+  second.click("Tie MOON OLD again")
+  expect mate_says(second) == "2 changes from holding."
+  said = ask_mate(first)
+  expect mate_says(second) == said and ask_mate(second) == said
+  first.type("Your phrase", "honest sheet")
+  first.press("enter")
+  try_out(second, "hoist old")
+  _ = ask_mate(second)
+  first.click("Ask the bosun")
+  expect result_line(first, 1) == "Dawn: ⚓ grip 4, 3 tries, 1 hint, 2 nudges"
+}
+
+test "a tab that hasn't heard of another's nudge and hint doesn't take them back" {
+  tab = open_today()
+  try_out(tab, "moon old")
+  try_out(tab, "honest sheet")
+  saved = tab.stored(:local, "logbook") else ""
+  newer = saved.replace(`"hints":0,"nudged":[]`, `"hints":1,"nudged":[["moon","old"]]`)
+  tab.store(:local, "logbook", newer, is_heard: false)
+  _ = ask_mate(tab)
+  expect result_line(tab, 1) == "Dawn: ⚓ grip 4, 2 tries, 1 hint, 2 nudges"
 }

@@ -47,8 +47,11 @@ h1 { font-size: 1.75rem; }
   .controls > .orders { order: -1; }
 }
 
-/* At the bottom of a phone, a toast would cover Copy results, which has the focus. */
 @media (max-width: 639px) {
+  /* The harbor, the mate and the locker only just fit on a phone together. */
+  .quayside > .locker { margin-top: -6px; }
+
+  /* At the bottom of a phone, a toast would cover Copy results, which has the focus. */
   .toasts { --toasts-inset: 1rem 1rem auto auto; }
   :root:has(.toast) { scroll-padding-top: 6rem; }
 }

@@ -101,3 +101,32 @@ test "the locker is in the form unless the screen is narrow, and keeps its picks
     expect tab.count(css(".chart")) == 1 and tab.texts(css(".tile")).join("") == "MOON"
   }
 }
+
+// The night of February 24 has so many pips that its gauge takes two lines.
+test "on a phone, the verdict, the mate, the tangle and the locker are all in sight after a pull" {
+  set_time_limit(120s)
+  (day, phrase) =
+    each((28, "aloft wade last snail"), (28, "trawler aloft wade"), (23, "oats flood"))
+  tab = open_phone()
+  tab.click("Tide table")
+  tab.click(css(".day:nth-of-type({day})"))
+  tab.click("Night")
+  tab.type("Your phrase", phrase)
+  scroll_to_harbor(tab)
+  harbor = tab.bounding_box(css("#harbor"))
+  expect_in_sight(tab, ".locker > button")
+  try_out(tab, phrase)
+  for said in [".count", ".nudge"] {
+    if said == ".nudge" { tab.tap("Ask the mate") }
+
+    // A scroll goes by whole pixels, so it can cut a fraction of one off the sky.
+    expect tab.bounding_box(css("#harbor > svg")).y > -1.0
+    for selector in [".report p", said, ".mate button", ".locker > button"] {
+      boxes = tab.bounding_boxes(css(selector))
+      expect not boxes.is_empty() and boxes.all(box => is_on_screen(box))
+    }
+
+    // The locker mustn't move under a finger as the mate's words come and go.
+    expect tab.bounding_box(css("#harbor")).height == harbor.height
+  }
+}

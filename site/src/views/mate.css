@@ -18,7 +18,8 @@ p { margin: 0; line-height: 1.25; }
 button, button:hover { flex: none; border: 1px solid #ffffffa0; background: #ffffff1f; color: #fff; }
 button:focus-visible { outline-color: #ffd873; }
 
+/* There's room for three lines, which is the count and the longest nudge. */
 @media (max-width: 639px) {
-  .mate { min-height: 48px; margin-top: -8px; padding: 0 12px 2px; }
-  p { font-size: 0.85rem; line-height: 1.2; }
+  .mate { min-height: 57px; margin-top: -8px; padding: 3px 12px 6px; }
+  p { font-size: 0.85rem; line-height: 1rem; }
 }

@@ -26,8 +26,8 @@ strong { margin-right: 0.2em; color: #ffd873; font: 700 1.5rem / 1 var(--font-he
 .pips .lit { background: currentColor; }
 
 @media (max-width: 639px) {
-  .report { flex-direction: column; align-items: stretch; padding: 0 12px 8px; }
-  p { min-height: 2.7em; align-content: center; font-size: 0.95rem; line-height: 1.3; }
+  .report { flex-direction: column; gap: 0; align-items: stretch; margin-top: -3.5%; padding: 0 12px 8px; }
+  p { min-height: 2.8em; align-content: center; font-size: 0.95rem; line-height: 1.3; }
   strong { font-size: 1.25rem; }
   .gauge { display: flex; flex-wrap: wrap; align-items: center; justify-content: space-between; }
   .pips { gap: 2px; }

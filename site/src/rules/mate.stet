@@ -8,8 +8,9 @@ pub type Goal = holding | bosuns_best
 
 // The mate only helps with a phrase that has been tried at the berth, and only until it has a star.
 pub fn goal_for(entry: Entry, words: [Text]) -> Goal? {
-  claim (result is not none) == (entry.trials.any(trial => trial.words == words)
-    and entry.trials.all(trial => trial.outcome != :perfect))
+  claim (result is not none)
+    == (entry.trials.any(trial => trial.words == words)
+      and entry.trials.all(trial => trial.outcome != :perfect))
   claim if result is some(goal) {
     (goal == :holding) == entry.trials.all(trial => trial.outcome == :adrift)
   }

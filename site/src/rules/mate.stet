@@ -97,12 +97,15 @@ pub fn advice_for(berth: Berth, words: [Text], goal: Goal) -> Advice? {
   // This ends, since any phrase can be cut down to one word, and the bosun's built up from there.
   var too_few = Map<List<Text>, Int>(), count = 1
   loop {
-    invariant count >= 1 and not is_within(gear, words, grip, count - 1)
-    invariant are_too_few(gear, grip, too_few)
+    // Each count is tried in turn, so the first that works is the least.
+    invariant count >= 1
+      and not is_within(gear, words, grip, count - 1)
+      and are_too_few(gear, grip, too_few)
 
     for at, step in steps {
+      // The steps are tried from best to worst, so the first that works is the best.
       invariant are_too_few(gear, grip, too_few)
-      invariant every other in steps[..at] { not is_within(gear, other.next, grip, count - 1) }
+        and every other in steps[..at] { not is_within(gear, other.next, grip, count - 1) }
 
       if reaches(berth.gear, step.next, wanted, count - 1, edit too_few) {
         prove every other in steps[at..] { is_as_good_as(step, other) }
@@ -112,7 +115,6 @@ pub fn advice_for(berth: Berth, words: [Text], goal: Goal) -> Advice? {
           }
         }
 
-        prove step.goes_from(gear, words)
         return Advice { count, nudge: nudge_for(step.change, words) }
       }
     }

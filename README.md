@@ -57,8 +57,8 @@ Beyond the brief:
 - While a pair's letters are still apart, a thread of their color joins them. It swells into a pinch
   when they meet.
 - On a screen under 640 pixels wide, the locker comes straight after the harbor, so that at 390 by 664
-  the whole tangle and every word fit in view together. The rest may need a scroll. Nothing covers the
-  control that has the focus, so toasts are at the top there.
+  the whole tangle, the verdict, the mate and every word fit in view together. The rest may need a
+  scroll. Nothing covers the control that has the focus, so toasts are at the top there.
 - A try, a hint or a nudge that's been logged stays logged, so a later, worse try never costs a medal.
 - Whenever the page opens on a saved log that it can't read, it says so, and starts afresh. The notice
   stays until the first try or hint is saved. The old text is then kept under `logbook.unread`, though
@@ -75,18 +75,25 @@ The mate works at every sailing and lesson, but not on the practice rope:
   isn't in the phrase, or puts such a word in anywhere. It has to leave a phrase that may be tied.
 - The count is exactly the fewest changes that reach the goal. It's free, and it's shown in the harbor
   and announced whenever the phrase is one of the berth's logged tries, unless the ferry is pulling.
-- Ask the mate is there whenever the count is. Of the changes that bring the goal one nearer, the nudge
-  names the one that leaves the most grip. Ties go by the order of the four kinds above, and then to the
-  word nearest the quay. It never names a word that isn't in the phrase, or a place, and alters nothing.
+- Ask the mate is beside the count. Of the changes that bring the goal one nearer, the nudge names the
+  one that leaves the most grip. Ties go by the order of the four kinds above, and then to the word
+  nearest the quay. It never names a place or a word that isn't in the phrase, and alters nothing.
 - A nudge is logged once for each phrase at a berth. From then on it's shown with that phrase's count,
   for the goal at that time. It's no hint, and costs no medal. Copy results counts a sailing's nudges.
 
 ## Limits
 
 - **A saved log that can be read is believed.** Its tries aren't judged again, so one that's edited by
-  hand can show any medal or grip, and Copy results passes that on.
+  hand can show any medal or grip, and Copy results passes that on. If such a try may not be tied, or
+  is at the goal already, it gets no count.
 - **The log is kept in the browser's local storage.** Stet's guide says that a browser that's killed can
   lose a minute of saves there, and that two tabs that save within a few milliseconds can lose one.
+- **A tab that has been open since before there was a mate drops the nudges** if it saves a try or a
+  hint, since it doesn't know of them. Tries and hints are safe.
+- **A count can come a moment late.** The mate searches in a worker while the ferry pulls, and keeps each
+  answer until the page is reloaded. A try that's tied again after a reload, or for a new goal, waits
+  for its search. That's usually too short to notice, but can be about a second on the rare night that
+  has 50,000 phrases. If the worker can't be loaded, the page pauses to search by itself.
 - **A bead's rim may lose a pixel** at the picture's left edge on a phone, though its letter stays whole.
   That's very rare with a locker's words, and about 1 in 300 with random letters on the practice rope.
 
@@ -109,7 +116,10 @@ that it ends. The claims are in site/src/rules, apart from the two that name ano
 | Every tide demands at least 1, and no more than the grip of the bosun's phrase, which may be tied on that rope. So every sailing and lesson can be won. Any locker that has a phrase with some grip makes a berth. | That a good enough locker is found for every day is only tested. |
 | A sailing has its own length of rope, only built-in words, and enough grip in its locker. It demands that day's share of the bosun's grip, rounded up. The share is 55% at the quarters, and rises to 85% at the new and the full moon. | The moon's phase on a date, the figures for each sailing and the size of its locker are only tested. |
 | Picking a locker's word that fits the rope puts it in or takes it out, and never turns a phrase that may be tied into one that may not, unless it leaves it empty. The other words stay in order, and only as many come off the end as have to. | What a pick does to a phrase that has a mistake or a half-typed word in it is only tested. |
-| No method of the logbook loses or changes a try, or lowers a count of hints. Logging at one berth leaves the others alone, and the same try isn't logged twice. A berth's medal is the best outcome among its tries. | That the page saves this logbook, and never puts another in its place, is only tested. So is each berth's having a name of its own. The browser can lose a save (see Limits). |
+| A word's marks are exactly its letters that would pair with one on the rope, if it came next. | That they're shown, for the letters that are drawn and only in words that aren't in the phrase, is only tested. |
+| The mate has a goal exactly when the phrase is a logged try and the berth has no star. It's to hold exactly when no try has. | That the page asks about the berth and the phrase on show, and hides the count during a pull, is only tested. |
+| Every phrase that may be tied and is short of the goal gets a count, which is exactly the fewest changes that reach it. Its nudge gives the kind and the word of a change that brings the goal one nearer, and no other such change leaves more grip or wins the tie. A nudge has no word that isn't in the phrase. | That the search ends is only tested. So is the wording. |
+| No method of the logbook loses or changes a try or a nudge, or lowers a count of hints. Logging at one berth leaves the others alone, and the same try or nudge isn't logged twice. A nudge changes no try or hint. A berth's medal is the best outcome among its tries. | That the page saves this logbook, and never puts another in its place, is only tested. So is each berth's having a name of its own. The browser can lose a save (see Limits). |
 | The page logs only tries that a berth has judged (app.stet). | It covers `log.record`, which is the one way to log a try today, and rests on Stet's experimental model of pages. That it's the berth on show is only tested. |
 
 ## What's checked as it runs
@@ -126,7 +136,9 @@ set aside, and the game starts with an empty one.
 - That a pull is about the phrase and the berth on show, and that the loops still drawn have all of the
   grip. These are `tested claim`s in deck.stet and pull.stet, tried after each event in the page tests.
 - Saving and sharing the log, and the notice for one that can't be read. site/src/log_sample.json is a
-  log as players' browsers hold it.
+  log as players' browsers held it before there was a mate.
+- The mate, against a plain model, for every phrase of the lessons, a week of dawns and some tight ropes.
+  No test times the search, or stops its worker from loading. Both were tried by hand.
 - The half second between hints, by mouse, touch and key.
 - All that's drawn. Generated tangles, on each length of rope and at each stage of a pull, have to keep
   the middle of the rope in the picture, with pinched letters touching and no letter hiding another.
@@ -141,10 +153,10 @@ set aside, and the game starts with an empty one.
 
 | In site/src | What it has |
 |-|-|
-| rules/ | Loops, phrases, tides, lessons and the logbook, with no page in them |
+| rules/ | Loops, phrases, tides, lessons, the mate and the logbook, with no page in them |
 | shapes/ | The geometry of the tangle, its motion and the chart |
 | views/ | The harbor, the chart and the controls, each with its style sheet |
-| The files at the top | The page, and its state: the deck, the pull, the log, and so on |
+| The files at the top | The page, and its state: the deck, the pull, the log, the mate's reckoning, and so on |
 
 The page uses Stet's look, icons, tabs, dialog, toasts and extra/sortable. It leaves out three parts
 that might seem to fit. The combobox would cover the locker, which already shows every word that can be

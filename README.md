@@ -22,6 +22,7 @@ It's written in Stet, whose pages are experimental. It has been tried only in Ch
   that phrase away a word at a time.
 - The **mate** helps with your own phrase instead. Letters that would pair are marked in the locker,
   each try is told how many changes it is from the goal, and Ask the mate says what to change.
+- A **gale** blows on Fridays, and makes that day's sailings demand more grip.
 - The **tide table** opens any day of the last four weeks, and **Practice** takes any 20 letters.
 
 ## The rules
@@ -63,6 +64,19 @@ Beyond the brief:
 - Whenever the page opens on a saved log that it can't read, it says so, and starts afresh. The notice
   stays until the first try or hint is saved. The old text is then kept under `logbook.unread`, though
   nothing brings it back.
+
+A gale blows on every Friday from January 15, 2027 on, but never on a lesson or the practice rope:
+
+- It adds 1 at dawn, 2 at noon and 3 at night to the moon's share, once that's been rounded. The sum is
+  the tide's demand everywhere. The lockers, the ropes and the bosun's phrases don't change.
+- **It stops at the bosun's best,** since rule 3 outranks those figures. So it can add less, or nothing,
+  as at dawn on January 22, 2027. Where the demand is the bosun's best, any phrase that holds earns a star.
+- The orders end with what it really adds, even if that's "The gale adds 0." Whatever it adds, the
+  heading ends with "and a gale", the sky is stormy, and Copy results begins with a line that ends
+  ", in a gale".
+- The tide table marks the day with a sign for wind. The water there shows only the moon's share.
+- A medal that was logged without the gale, as by a tab that's still running the old page, stands
+  everywhere, Copy results included. Pulling that phrase again in the gale isn't another try.
 
 The mate works at every sailing and lesson, but not on the practice rope:
 

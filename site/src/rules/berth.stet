@@ -14,6 +14,8 @@ pub type Berth {
   pub readonly known: List<Text>,
   pub readonly best_grip: Int,
   pub readonly demand: Int,
+  // How much of the demand is a gale's doing. It's none if there's no gale, and can be 0 in one.
+  pub readonly gale_adds: Int? = none,
 }
   // The tide never demands more grip than a known phrase achieves on this length of rope.
   claim @gear.allows(@known) and @best_grip == grip_in(@known)
@@ -29,9 +31,9 @@ pub type Berth {
     if @gear.allows(words) and grip_in(words) == @best_grip { rope_for(@known) <= rope_for(words) }
   }
 
-// Whether the demand is this percentage of the best grip, rounded up.
+// Whether there's no gale, and the demand is this percentage of the best grip, rounded up.
 pub spec fn Berth.has_tide_of(self, percent: Int) -> Bool {
-  100 * (@demand - 1) < percent * @best_grip <= 100 * @demand
+  @gale_adds is none and 100 * (@demand - 1) < percent * @best_grip <= 100 * @demand
 }
 
 // A perfect mooring has as much grip as the known phrase.
@@ -53,6 +55,17 @@ pub fn Berth.for_gear(gear: Gear, strength: Strength) -> Berth? {
   best_grip = grip_of(known)
   if gear.problem_with(known) is not none or best_grip == 0 { return none }
   Berth { gear, known, best_grip, demand: (best_grip * strength).ceil_div(100) }
+}
+
+// A gale demands `force` more grip, but stops at the bosun's best, so that the berth can be won.
+pub fn Berth.in_gale(self, force: Size) -> Berth {
+  proved require @gale_adds is none
+  claim result.demand == min(@demand + force, @best_grip)
+  claim result.gale_adds == some(result.demand - @demand)
+  claim result.gear == @gear and result.known == @known and result.best_grip == @best_grip
+
+  added = min(force, @best_grip - @demand)
+  Berth { ..self, demand: @demand + added, gale_adds: added }
 }
 
 // Tries a phrase against the tide. There's no trial if the phrase may not be tied.
@@ -82,4 +95,14 @@ pub fn Berth.try_phrase(self, words: [Text]) -> Trial? {
 // Nobody is ever set a berth that can't be won.
 pub proof fn every_berth_can_be_won(berth: Berth) {
   claim berth.try_phrase(berth.known) is some(trial) and trial.outcome == :perfect
+}
+
+// No phrase does better for a gale, and none that would earn a star without it loses that.
+pub proof fn a_gale_never_helps(calm: Berth, force: Size, words: [Text]) {
+  require calm.gale_adds is none
+
+  spec if_calm = calm.try_phrase(words)?.outcome
+  spec in_gale = calm.in_gale(force).try_phrase(words)?.outcome
+  claim if if_calm is none | some(:adrift | :perfect) { in_gale == if_calm }
+  claim if if_calm == :moored { in_gale is some(:adrift | :moored) }
 }

@@ -28,3 +28,9 @@ expect outcome("", 1) is none
 expect Berth.for_gear(Gear { locker: [], rope_length: 8 }, 50) is none
 expect Berth.for_gear(Gear { locker: ["noon", "tug"], rope_length: 8 }, 50) is none
 expect Berth.for_gear(Gear { locker: ["onion"], rope_length: 4 }, 50) is none
+
+// Half of the bosun's 6 is 3, which leaves a gale room for 3 more.
+expect [0, 1, 3, 4].map(force => berth_at(50).in_gale(force).demand) == [3, 4, 6, 6]
+expect berth_at(50).in_gale(4).gale_adds == 3 and berth_at(100).in_gale(1).gale_adds == 0
+expect berth_at(50).in_gale(1).try_phrase(["murmur"])?.outcome == :adrift
+expect berth_at(100).in_gale(3).try_phrase(["hot", "shots"])?.outcome == :perfect

@@ -103,6 +103,12 @@ test "so does every phrase at a week of dawns" {
   expect_advice_as_modeled(berth_for(day, :dawn), each(Goal.holding, :bosuns_best))
 }
 
+// The gale leaves the first of these short of the bosun's best, and the second has no room for it.
+test "so does every phrase at dawn in a gale" {
+  day = Date.parse(each("2027-02-26", "2027-01-22")) else panic("not a date")
+  expect_advice_as_modeled(berth_for(day, :dawn), each(Goal.holding, :bosuns_best))
+}
+
 test "so does every phrase of up to four words, on ropes that are often too tight for a change" {
   gear = Gear { locker: ["sea", "tar", "oats", "rat", "eel", "roast"], rope_length: each(10..14) }
   berth = Berth.for_gear(gear, 70) else panic("these words grip")

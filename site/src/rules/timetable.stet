@@ -3,6 +3,7 @@ import random
 import time { Date }
 
 import ./berth { Berth }
+import ./gale
 import ./moon
 import ./phrases { Gear, words_in }
 
@@ -16,7 +17,30 @@ pub table Sailing | title: Str | rope_length: Size | locker_size: Size | least_g
   night           | "Night"    | 19                | 12                | 15
 }
 
+// The most that a gale adds to a sailing's demand.
+table gale_force(sailing: Sailing) -> Size {
+  :dawn  => 1
+  :noon  => 2
+  :night => 3
+}
+
 pub fn berth_for(day: Date, sailing: Sailing) -> Berth {
+  spec calm = calm_berth_for(day, sailing)
+  claim result.gear == calm.gear and result.known == calm.known
+  claim result.best_grip == calm.best_grip and result.demand >= calm.demand
+  claim if gale.blows_on(day) {
+    result.demand == min(calm.demand + gale_force(sailing), calm.best_grip)
+      and result.gale_adds == some(result.demand - calm.demand)
+  } else {
+    result == calm
+  }
+
+  berth = calm_berth_for(day, sailing)
+  if gale.blows_on(day) { berth.in_gale(gale_force(sailing)) } else { berth }
+}
+
+// The sailing as the moon alone would have it.
+fn calm_berth_for(day: Date, sailing: Sailing) -> Berth {
   claim result.gear.rope_length == sailing.rope_length
   claim every word in result.gear.locker { built_in_words.has(word) }
   claim result.best_grip >= sailing.least_grip

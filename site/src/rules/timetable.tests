@@ -5,6 +5,7 @@ import sha256 { sha256 }
 expect Sailing.all.map(sailing => Int(sailing.rope_length)) == [11, 15, 19]
 expect Sailing.all.map(sailing => Int(sailing.locker_size)) == [8, 10, 12]
 expect Sailing.all.map(sailing => sailing.least_grip) == [5, 8, 15]
+expect Sailing.all.map(sailing => Int(gale_force(sailing))) == [1, 2, 3]
 
 test "the built-in words are short, plain and all different" {
   expect built_in_words.size == 577 and Set.of(built_in_words).size == built_in_words.size
@@ -63,4 +64,21 @@ test "each sailing of a day has its own locker, and that day's tide" {
 
   berth = berth_for(Date.from_day_number(20_855), sailing)
   expect berth.known.join(" ") == known and berth.best_grip == best_grip and berth.demand == demand
+}
+
+test "a gale comes on top of the moon's share, and stops at the bosun's best" {
+  (text, sailing, demand, best_grip, added) = each<(Text, Sailing, Int, Int, Int?)>(
+    ("2027-02-26", :dawn, 5, 6, 1),
+    ("2027-02-12", :noon, 7, 8, 2),
+    ("2027-02-12", :night, 16, 20, 3),
+    ("2027-01-15", :night, 16, 22, 3),
+    ("2027-01-08", :night, 17, 20, none),
+    // This tide is 83%, so the moon's shares are 5, 8 and 13.
+    ("2027-01-22", :dawn, 5, 5, 0),
+    ("2027-01-22", :noon, 9, 9, 1),
+    ("2027-01-22", :night, 15, 15, 2),
+  )
+
+  berth = berth_for(Date.parse(text) else panic("not a date"), sailing)
+  expect berth.demand == demand and berth.best_grip == best_grip and berth.gale_adds == added
 }

@@ -13,6 +13,13 @@ pub fn open_today() -> BrowserTab {
   tab
 }
 
+// Opens a day of February 2027 from the tide table, whose first box is the 2nd.
+pub fn go_to_february(tab: BrowserTab, day: Int, sailing: Str) {
+  tab.click("Tide table")
+  tab.click(css(".day:nth-of-type({day - 1})"))
+  tab.click(css(".segmented button", text: sailing))
+}
+
 // Ties a phrase, and waits for the ferry's pull to play out.
 pub fn try_out(tab: BrowserTab, phrase: Str) {
   tab.set_frame_rate(4)

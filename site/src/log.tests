@@ -1,6 +1,6 @@
 import test_tabs { BrowserTab, css, open_blank_tab, open_tab }
 
-import ./helpers { open_today, text_at, try_out }
+import ./helpers { go_to_february, open_today, report_of, text_at, try_out }
 
 with test_tabs
 
@@ -71,6 +71,21 @@ test "a tab that hasn't heard of another's hints and tries doesn't take them bac
   tab.reload()
   expect text_at(tab, ".tries .hint") == "The bosun would begin with ALOFT WADE."
   expect tab.count(css(".tries li")) == 3
+}
+
+// Without its gale, this night demanded 13, and with it 16.
+const log_from_before_the_gale = `{"entries": {"2027-02-12 night": {"trials": [`
+  + `{"words": ["cruise", "hand", "pier", "sound"], "grip": 15, "outcome": "moored"}]}}}`
+
+test "an anchor that was won without the gale stands, and its phrase still counts once" {
+  tab = open_today()
+  tab.store(:local, "logbook", log_from_before_the_gale)
+  go_to_february(tab, 12, "Night")
+  try_out(tab, "cruise hand pier sound")
+  expect report_of(tab) == "Adrift! A grip of 15 is 1 short of the tide."
+  expect medals_in(tab) == ["none", "none", "moored"] and tab.count(css(".tries li")) == 1
+  tab.click("Copy results")
+  expect tab.copied()?.lines().get(3) == "Night: ⚓ grip 15, 1 try"
 }
 
 const notice = "Your saved log couldn’t be read, so you’re starting afresh."

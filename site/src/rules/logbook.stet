@@ -35,19 +35,28 @@ spec fn Logbook.differs_only_at(self, berth_name: Str, other: Logbook) -> Bool {
 pub fn Logbook.record(edit self, berth_name: Str, trial: Trial) {
   spec before = (old self).entry(berth_name)
   claim @entry(berth_name).trials
-    == if before.trials.has(trial) { before.trials } else { before.trials + [trial] }
+    == if is_repeat(trial, before.trials) { before.trials } else { before.trials + [trial] }
   claim @entry(berth_name).hints == before.hints and @entry(berth_name).nudged == before.nudged
   claim @differs_only_at(berth_name, old self)
 
   @entries.get_or_insert(berth_name, Entry {}).record(trial)
 }
 
-// A phrase that's pulled a second time is still only one try.
+// Whether the phrase has done at least as well already.
+spec fn is_repeat(trial: Trial, earlier: [Trial]) -> Bool {
+  any other in earlier {
+    other.words == trial.words and Int(other.outcome) >= Int(trial.outcome)
+  }
+}
+
+// A phrase that's pulled a second time is still only one try, even if it was first judged by a page
+// that knew of no gale, and now does worse.
 fn Entry.record(edit self, trial: Trial) {
-  claim @trials == if old @trials.has(trial) { old @trials } else { old @trials + [trial] }
+  claim @trials == if is_repeat(trial, old @trials) { old @trials } else { old @trials + [trial] }
   claim @hints == old @hints and @nudged == old @nudged
 
-  if not @trials.has(trial) { @trials.push(trial) }
+  if @trials.any(it => it.words == trial.words and Int(it.outcome) >= Int(trial.outcome)) { return }
+  @trials.push(trial)
 }
 
 // A tab that hasn't yet heard of another's hints may give a lower count than the one that's saved.

@@ -33,3 +33,13 @@ test "a phrase is nudged once at a berth, and later tries and hints leave its nu
     == Entry { trials: [weak], hints: 1, nudged: [weak.words, strong.words] }
   expect book.entry("noon") == Entry { nudged: [weak.words] }
 }
+
+test "a phrase that's judged again is only logged again if it does better" {
+  in_gale = Trial { ..strong, outcome: :adrift }
+  var book = Logbook {}
+  book.record("dawn", strong)
+  book.record("dawn", in_gale)
+  book.record("noon", in_gale)
+  book.record("noon", strong)
+  expect book.entry("dawn").trials == [strong] and book.entry("noon").standing() == :moored
+}

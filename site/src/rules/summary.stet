@@ -14,8 +14,10 @@ pub fn summary_of(book: Logbook, day: Date) -> Text {
 }
 
 fn result_of(entry: Entry) -> Text {
-  best = entry.best_trial() else return "not tried"
-  sign = match best.outcome {
+  (some(best), some(standing)) = (entry.best_trial(), entry.standing()) else return "not tried"
+
+  // The try with the most grip may be adrift in a gale, where an earlier one held without it.
+  sign = match standing {
     :adrift => "🌊"
     :moored => "⚓"
     :perfect => "⭐"

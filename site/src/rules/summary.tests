@@ -7,3 +7,10 @@ expect result_of(Entry { ..tried, nudged: [["old"], ["moon"]] }) == "🌊 grip 0
 
 expect result_of(Entry { ..tried, hints: 2, nudged: [["old"]] })
   == "🌊 grip 0, 1 try, 2 hints, 1 nudge"
+
+// The first of these was judged before there were gales, and the second in one.
+test "a try that's adrift with more grip doesn't cost the anchor" {
+  held = Trial { words: ["old"], grip: 13, outcome: :moored }
+  adrift = Trial { words: ["moon"], grip: 15, outcome: :adrift }
+  expect result_of(Entry { trials: [held, adrift] }) == "⚓ grip 15, 2 tries"
+}

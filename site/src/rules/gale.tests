@@ -10,3 +10,8 @@ test "a gale blows on every seventh day from the first, and on no other" (any_da
   since_first = time.days_between(day("2027-01-15"), any_day)
   expect blows_on(any_day) == (since_first >= 0 and since_first % 7 == 0)
 }
+
+expect conditions_on(day("2027-01-08")) == "Spring tide"
+expect conditions_on(day("2027-01-15")) == "Neap tide and a gale"
+expect conditions_on(day("2027-01-22")) == "Spring tide and a gale"
+expect conditions_on(day("2027-03-05")) == "Middling tide and a gale"

@@ -1,6 +1,7 @@
 // A day's results as text to send to a friend. It gives no words away.
 import time { Date }
 
+import ./gale
 import ./jobs { Job }
 import ./logbook { Entry, Logbook }
 import ./timetable { Sailing }
@@ -10,7 +11,8 @@ pub fn summary_of(book: Logbook, day: Date) -> Text {
     "{sailing.title}: {result_of(book.entry(Job.sailing(day, sailing).log_name()))}"
   })
 
-  "A Hitch in the Word, {day}\n{lines.join("\n")}"
+  weather = if gale.blows_on(day) { ", in a gale" } else { "" }
+  "A Hitch in the Word, {day}{weather}\n{lines.join("\n")}"
 }
 
 fn result_of(entry: Entry) -> Text {

@@ -14,3 +14,13 @@ test "a try that's adrift with more grip doesn't cost the anchor" {
   adrift = Trial { words: ["moon"], grip: 15, outcome: :adrift }
   expect result_of(Entry { trials: [held, adrift] }) == "⚓ grip 15, 2 tries"
 }
+
+test "the first line says if the day had a gale" {
+  (day, line) = each(
+    (25, "A Hitch in the Word, 2027-02-25"),
+    (26, "A Hitch in the Word, 2027-02-26, in a gale"),
+    (27, "A Hitch in the Word, 2027-02-27"),
+  )
+
+  expect summary_of(Logbook(), Date { year: 2027, month: 2, day }).lines()[0] == line
+}

@@ -5,9 +5,9 @@ import time { Date }
 
 import ../deck
 import ../log
+import ../rules/gale
 import ../rules/jobs { Job }
 import ../rules/lessons { Lesson, teaching }
-import ../rules/moon
 import ../rules/timetable { Sailing }
 import ../today
 import ./medal { Medal }
@@ -42,6 +42,7 @@ pub view Orders() {
         "This tide demands a grip of " <strong>"{berth.demand}"</strong> " from "
         <strong>"{berth.gear.rope_length} letters"</strong> " of rope."
         " The bosun’s best is {berth.best_grip}."
+        if berth.gale_adds is some(added) { " The gale adds {added}." }
       </p>
     }
   </section>
@@ -62,7 +63,7 @@ view SailingOrders(day: Date) {
 
   <div class="heading">
     <hgroup>
-      <h2>{moon.tide_on(day).title}</h2>
+      <h2>{gale.conditions_on(day)}</h2>
       <p>{locale.date(day, :full)}</p>
     </hgroup>
     <button class="small" on.click={@shows_table = true}>

@@ -1,4 +1,6 @@
+import clock { FakeClock }
 import test_tabs { BrowserTab, css, open_tab, wait }
+import time { Date }
 
 pub fn open_practice() -> BrowserTab {
   tab = open_tab("/")
@@ -11,6 +13,11 @@ pub fn open_today() -> BrowserTab {
   tab = open_tab("/")
   tab.click("Today’s tide")
   tab
+}
+
+// The clock at 09:00 UTC on this day of January 2027.
+pub fn january(day: Int) -> FakeClock {
+  FakeClock { ms: (Date { year: 2027, month: 1, day }.start_of_day() + 9h).ms() }
 }
 
 // Opens a day of February 2027 from the tide table, whose first box is the 2nd.

@@ -1,7 +1,6 @@
-import clock { FakeClock }
 import test_tabs { BrowserTab, css, open_blank_tab, open_tab }
 
-import ../helpers { go_to_february, open_today, report_of, text_at, try_out }
+import ../helpers { go_to_february, january, open_today, report_of, text_at, try_out }
 
 with test_tabs
 
@@ -144,11 +143,6 @@ test "the days on either side of a gale have none" {
     expect text_at(tab, "#orders h2") == heading and not tab.has_text(css("#orders"), "gale")
     expect text_at(tab, ".demand").starts_with("This tide demands a grip of {demands[i]} from")
   }
-}
-
-// The clock at 09:00 UTC on this day of January 2027.
-fn january(day: Int) -> FakeClock {
-  FakeClock { ms: (Date { year: 2027, month: 1, day }.start_of_day() + 9h).ms() }
 }
 
 test "the first gale is on January 15, and only at its sailings" with Clock = january(15) {

@@ -19,6 +19,8 @@
 .day > svg { top: 7px; right: 8%; width: min(17px, 32%); }
 .day circle { fill: #1c3049; }
 .day path { fill: #fff4cf; }
+.gale-mark { display: inline-flex; font-size: 1.2rem; }
+.day .gale-mark { inset: 28px 0 auto; justify-content: center; }
 .water { inset: auto 0 0; background: light-dark(#b5dcec, #27506f); }
 .medals { inset: auto 0 4px; display: flex; justify-content: center; font-size: min(0.95rem, 2.8vw); }
 

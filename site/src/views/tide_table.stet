@@ -1,10 +1,12 @@
 // The last four weeks of tides, with the medals that were won. Any of those days can be played.
+import icons { Icon }
 import locale
 import time { Date }
 import widgets/dialog
 
 import ../deck
 import ../log
+import ../rules/gale
 import ../rules/moon
 import ../rules/timetable { Sailing }
 import ../today
@@ -35,19 +37,21 @@ pub view TideTable(on.close) {
     <footer>
       <span><Medal outcome={:moored}/>" The rope held"</span>
       <span><Medal outcome={:perfect}/>" Matched the bosun"</span>
+      <span><GaleMark/>" A gale blows"</span>
       <button on.click={on.close()}>"Close"</button>
     </footer>
   </dialog.Dialog>
 }
 
-// The water in a day's box stands as high as its tide.
+// The water in a day's box stands as high as the moon's share of its tide.
 view Day(day: Date, on.choose) {
   live entries = Sailing.all.map(sailing => log.entry_for(:sailing(day, sailing)))
+  live conditions = gale.conditions_on(day)
   live moored = @entries.count(entry => entry.has_held())
 
   <button
     class="plain day"
-    aria-label="{locale.date(day)}: {moon.tide_on(day).title}, {@moored} of {@entries.size} moored"
+    aria-label="{locale.date(day)}: {@conditions}, {@moored} of {@entries.size} moored"
     aria-current={if day == today.date { some("date") } else { none }}
     autofocus={day == today.date}
     on.click={on.choose()}
@@ -55,8 +59,11 @@ view Day(day: Date, on.choose) {
     <span class="water" style.height="{2 * moon.strength_on(day) - 85}%"></span>
     <b>"{day.day}"</b>
     <svg viewBox="-10 -10 20 20"><circle r="9"/><path d={lit_side(moon.phase_on(day), 8.0)}/></svg>
+    if gale.blows_on(day) { <GaleMark/> }
     <span class="medals">
       for number, entry in @entries key number { <Medal outcome={entry.standing()}/> }
     </span>
   </button>
 }
+
+view GaleMark() { <span class="gale-mark"><Icon name={icons.wind}/></span> }

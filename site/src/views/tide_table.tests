@@ -1,6 +1,6 @@
 import test_tabs { css, wait }
 
-import ../helpers { open_today, try_out }
+import ../helpers { january, open_today, text_at, try_out }
 
 with test_tabs
 
@@ -58,4 +58,23 @@ test "midnight offers the new day, and doesn't take the rope away" {
   expect tab.is_visible("Monday, March 1, 2027") and tab.value("Your phrase") == "hoist "
   tab.click("Go to today")
   expect tab.is_visible("Tuesday, March 2, 2027") and tab.value("Your phrase") == ""
+}
+
+test "the four Fridays have a gale's mark, which the key explains, and the moon's water" {
+  tab = open_today()
+  tab.click("Tide table")
+  expect tab.texts(css(".day:has(.gale-mark svg) b")) == ["5", "12", "19", "26"]
+  expect tab.count(css(".day[aria-label*=gale]")) == 4
+  expect text_at(tab, "footer > span:has(.gale-mark svg)") == "A gale blows"
+
+  // The moon's share on February 26 is 64%.
+  expect tab.name_of(css(".day:nth-of-type(25)"))
+    == "Feb 26, 2027: Neap tide and a gale, 0 of 3 moored"
+  expect tab.attribute(css(".day:nth-of-type(25) .water"), "style") == "height: 43%;"
+}
+
+test "no Friday before January 15 is marked" with Clock = january(15) {
+  tab = open_today()
+  tab.click("Tide table")
+  expect tab.texts(css(".day:has(.gale-mark) b")) == ["15"]
 }

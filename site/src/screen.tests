@@ -1,6 +1,6 @@
 import test_tabs { BoundingBox, BrowserTab, css, open_blank_tab, wait }
 
-import ./helpers { try_out }
+import ./helpers { go_to_february, report_of, text_at, try_out }
 
 with test_tabs
 
@@ -129,4 +129,23 @@ test "on a phone, the verdict, the mate, the tangle and the locker are all in si
     // The locker mustn't move under a finger as the mate's words come and go.
     expect tab.bounding_box(css("#harbor")).height == harbor.height
   }
+}
+
+test "on a phone, a gale's sky is in sight with the rest, and hides no letter" {
+  set_time_limit(120s)
+  tab = open_phone()
+  go_to_february(tab, 12, "Night")
+  try_out(tab, "liner scale pier sea")
+  expect report_of(tab).starts_with("Made fast!")
+  expect text_at(tab, ".count") == "3 changes from the bosun’s best."
+  expect tab.count(css(".bead")) == 17 and tab.count(css(".locker > button")) == 12
+  expect tab.bounding_box(css("#harbor.gale > svg")).y > -1.0
+  for selector in [".lightning", ".bead", ".report p", ".count", ".locker > button"] {
+    boxes = tab.bounding_boxes(css(selector))
+    expect not boxes.is_empty() and boxes.all(box => is_on_screen(box))
+  }
+
+  // An SVG paints its parts in order.
+  expect tab.count(css(".storm ~ .rope")) == 1 and tab.count(css(".rope ~ :not(.waves)")) == 0
+  expect_in_sight(tab, ".bead")
 }

@@ -35,3 +35,15 @@ svg { display: block; width: 100%; }
   --sun-drop: 240px;
   --darkness: 1;
 }
+
+/* A gale grays each hour's sky, veils the sun and hurries the waves. */
+.gale { --storm-cloud: #2b3140d8; --cloud: #454d5ea0; --sunshine: 0.25; --wave-time: 0.4s; }
+.gale.dawn { --sky-top: #474b6b; --sky-middle: #8a7786; --sky-low: #c9a48b; --sea: #446880; }
+.gale.noon { --sky-top: #4c5a69; --sky-middle: #7f8f9b; --sky-low: #b5c1c2; --sea: #37798a; }
+
+.gale.night {
+  --sky-top: #0b0f1c;
+  --sky-middle: #232a3d;
+  --sky-low: #464d66;
+  --storm-cloud: #3a4256d8;
+}

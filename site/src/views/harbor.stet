@@ -21,10 +21,11 @@ const drifting_pace = 3.5
 pub view Harbor() {
   live hour: Sailing = if deck.job is :sailing(_, sailing) { sailing } else { :noon }
   live phase = if deck.job is :sailing(day, _) { moon.phase_on(day) } else { 0 }
+  live has_gale = deck.berth?.gale_adds is not none
 
-  <div id="harbor" class="{@hour.name}">
+  <div id="harbor" class="{@hour.name}" class.gale={@has_gale}>
     <svg viewBox="0 0 {screen.stage.width} {stage_height}" role="img" aria-label={described()}>
-      <Backdrop stage={screen.stage} phase={@phase}/>
+      <Backdrop stage={screen.stage} phase={@phase} has_gale={@has_gale}/>
       <Quay stage={screen.stage}/>
       <Rigging key={deck.rope_length} rope_length={deck.rope_length}/>
       <Foreground stage={screen.stage}/>

@@ -1,6 +1,6 @@
 import test_tabs { BoundingBox, css, wait }
 
-import ../helpers { open_practice, open_today }
+import ../helpers { go_to_february, january, open_practice, open_today }
 
 with test_tabs
 
@@ -63,4 +63,26 @@ test "each sailing has its own sky, and an earlier night has its own moon" {
   expect tab.is_visible("Saturday, February 13, 2027")
   expect tab.attribute(css(".night .moon path"), "d")
     == "M0 -26A26 26 0 0 1 0 26A3.26 26 0 0 0 0 -26Z"
+}
+
+test "the sky is stormy at each sailing of a gale, and not on the days beside it" {
+  tab = open_today()
+  for day in [25, 26, 27] {
+    for sailing in ["Dawn", "Noon", "Night"] {
+      go_to_february(tab, day, sailing)
+      expect tab.count(css("#harbor.gale")) == Int(day == 26)
+      expect tab.count(css("#harbor .storm")) == Int(day == 26)
+    }
+  }
+}
+
+// This dawn's tide already demands the bosun's best.
+test "a gale that adds nothing is stormy, and lessons and practice never are"
+    with Clock = january(22) {
+  tab = open_today()
+  expect tab.count(css(".gale, .storm")) == 2
+  for job in ["Lessons", "2", "3", "4", "Practice"] {
+    tab.click(job)
+    expect tab.count(css(".gale, .storm")) == 0
+  }
 }

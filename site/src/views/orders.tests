@@ -159,7 +159,7 @@ test "the first gale is on January 15, and only at its sailings" with Clock = ja
     == "This tide demands a grip of 17 from 19 letters of rope. The bosun’s best is 20."
   for job in ["Lessons", "2", "3", "4", "Practice"] {
     tab.click(job)
-    expect not tab.has_text(css("#orders"), "gale")
+    expect not tab.has_text(css("#orders"), "gale") and tab.count(css(".gale, .storm")) == 0
   }
 }
 

@@ -2,10 +2,14 @@
 .sky-middle { stop-color: var(--sky-middle); }
 .sky-low { stop-color: var(--sky-low); }
 
-.sun { fill: #fff4cf; opacity: calc(1 - var(--darkness)); translate: 0 var(--sun-drop); }
+.sun { fill: #fff4cf; opacity: calc(var(--sunshine, 1) - var(--darkness)); translate: 0 var(--sun-drop); }
 .moon, .stars { fill: #f4f1de; opacity: var(--darkness); }
 .glow { opacity: 0.2; }
 .cloud { fill: var(--cloud); animation: wander 26s ease-in-out infinite alternate; }
+
+.storm .cloud { fill: var(--storm-cloud); animation-duration: 7s; }
+.lightning { fill: #fff1b0; opacity: 0.85; }
+.rain { stroke: #dfe9f566; stroke-width: 1.5; stroke-dasharray: 18 42; animation: fall 0.3s linear infinite; }
 
 .far-hills { fill: color-mix(in srgb, var(--sea) 42%, var(--sky-low)); }
 .near-hills { fill: color-mix(in srgb, var(--deep) 62%, var(--sky-low)); }
@@ -28,6 +32,11 @@
 /* This distance is `wave_length` in scenery.stet. */
 @keyframes flow {
   to { translate: 80px 0; }
+}
+
+/* This distance is one dash of rain and the gap after it. */
+@keyframes fall {
+  to { stroke-dashoffset: -60; }
 }
 
 @keyframes wander {

@@ -8,7 +8,7 @@ const horizon = 330.0
 const wave_length = 80.0
 const moon_radius = 26.0
 
-pub view Backdrop(stage: Stage, phase: Phase) {
+pub view Backdrop(stage: Stage, phase: Phase, has_gale: Bool) {
   <linearGradient id="sky" x2="0" y2="1">
     <stop class="sky-top" offset="0"/>
     <stop class="sky-middle" offset="0.62"/>
@@ -24,6 +24,7 @@ pub view Backdrop(stage: Stage, phase: Phase) {
   </g>
   <Cloud x={stage.width * 0.08} y={96.0} size={1.0}/>
   <Cloud x={stage.width * 0.66} y={176.0} size={0.7}/>
+  if has_gale { <Storm/> }
   <g transform="translate(0 {horizon})">
     <path
       class="far-hills"
@@ -81,6 +82,20 @@ view Cloud(x: F64, y: F64, size: F64) {
       class="cloud"
       d="M0 0A18 18 0 0 1 24-22A30 30 0 0 1 80-28A22 22 0 0 1 114-16A10 10 0 0 1 122 0Z"
     />
+  </g>
+}
+
+// This is all behind the rope, so that its letters stay clear. The lightning doesn't flash.
+view Storm() {
+  <g class="storm">
+    // There's enough rain and cloud for the widest picture. A streak is a row of sliding dashes.
+    for streak in 0..36 {
+      <path class="rain" d="M{32 * streak} {-(streak * 37 % 60)}l-176 440"/>
+    }
+    <path class="lightning" d="M128 48l-26 62h18l-22 66 54-82h-20l24-46Z"/>
+    for cloud in 0..8 {
+      <Cloud x={F64(150 * cloud - 170)} y={F64(52 + cloud % 2 * 22)} size={1.9}/>
+    }
   </g>
 }
 

@@ -45,7 +45,8 @@ Beyond the brief:
   is that the last word needs more letters to be one from the locker, it's calmly said to be unfinished.
   But letters that already overrun the rope are a mistake.
 - The known phrase is the bosun's, which is the best that the locker allows. A day's tide demands from
-  55% of its grip at the moon's quarters to 85% at the new and the full moon, rounded up.
+  55% of its grip at the moon's quarters to 85% at the new and the full moon, rounded up. That's the
+  moon's share.
 - The date is the player's own, and everyone gets the same lockers for a date. Changing words.txt
   changes every day's lockers, including past ones.
 - A loop is loose if it grips no other. Loose loops run out from the ferry's end, each going by its
@@ -70,7 +71,8 @@ A gale blows on every Friday from January 15, 2027 on, but never on a lesson or 
 - It adds 1 at dawn, 2 at noon and 3 at night to the moon's share, once that's been rounded. The sum is
   the tide's demand everywhere. The lockers, the ropes and the bosun's phrases don't change.
 - **It stops at the bosun's best,** since rule 3 outranks those figures. So it can add less, or nothing,
-  as at dawn on January 22, 2027. Where the demand is the bosun's best, any phrase that holds earns a star.
+  as at dawn on January 22, 2027. Where the demand is the bosun's best, as at about half of a gale's
+  sailings, any phrase that holds earns a star.
 - The orders end with what it really adds, even if that's "The gale adds 0." Whatever it adds, the
   heading ends with "and a gale", the sky is stormy, and Copy results begins with a line that ends
   ", in a gale".
@@ -104,6 +106,8 @@ The mate works at every sailing and lesson, but not on the practice rope:
   lose a minute of saves there, and that two tabs that save within a few milliseconds can lose one.
 - **A tab that has been open since before there was a mate drops the nudges** if it saves a try or a
   hint, since it doesn't know of them. Tries and hints are safe.
+- **A tab that has been open since before there were gales has none,** until it's reloaded. The medals
+  that it logs stand.
 - **A count can come a moment late.** The mate searches in a worker while the ferry pulls, and keeps each
   answer until the page is reloaded. A try that's tied again after a reload, or for a new goal, waits
   for its search. That's usually too short to notice, but can be about a second on the rare night that
@@ -128,12 +132,13 @@ that it ends. The claims are in site/src/rules, apart from the two that name ano
 | A phrase holds exactly when its remaining grip meets the demand, and is perfect exactly when it equals the bosun's. | The words of the verdict are only tested. |
 | No phrase that may be tied has more grip than the bosun's, or as much from less rope. | |
 | Every tide demands at least 1, and no more than the grip of the bosun's phrase, which may be tied on that rope. So every sailing and lesson can be won. Any locker that has a phrase with some grip makes a berth. | That a good enough locker is found for every day is only tested. |
-| A sailing has its own length of rope, only built-in words, and enough grip in its locker. It demands that day's share of the bosun's grip, rounded up. The share is 55% at the quarters, and rises to 85% at the new and the full moon. | The moon's phase on a date, the figures for each sailing and the size of its locker are only tested. |
+| A sailing has its own length of rope, only built-in words, and enough grip in its locker. Without a gale, it demands that day's share of the bosun's grip, rounded up. The share is 55% at the quarters, and rises to 85% at the new and the full moon. | The moon's phase on a date, the figures for each sailing and the size of its locker are only tested. |
+| A sailing has a gale exactly on the Fridays from January 15, 2027 on. The gale adds the sailing's figure to the moon's share, up to the bosun's best, and the amount that's given for it is the amount that it added. It leaves the locker, the rope and the bosun's phrase alone. It never lowers a demand, makes a phrase do better or costs one its star. Every other day's sailing is the moon's alone. | The figures 1, 2 and 3 are only tested, and the weekday is Stet's `Date.weekday`. That the page prints that amount, its other signs of a gale, and that lessons and practice have none, are only tested. |
 | Picking a locker's word that fits the rope puts it in or takes it out, and never turns a phrase that may be tied into one that may not, unless it leaves it empty. The other words stay in order, and only as many come off the end as have to. | What a pick does to a phrase that has a mistake or a half-typed word in it is only tested. |
 | A word's marks are exactly its letters that would pair with one on the rope, if it came next. | That they're shown, for the letters that are drawn and only in words that aren't in the phrase, is only tested. |
 | The mate has a goal exactly when the phrase is a logged try and the berth has no star. It's to hold exactly when no try has. | That the page asks about the berth and the phrase on show, and hides the count during a pull, is only tested. |
 | Every phrase that may be tied and is short of the goal gets a count, which is exactly the fewest changes that reach it. Its nudge gives the kind and the word of a change that brings the goal one nearer, and no other such change leaves more grip or wins the tie. A nudge has no word that isn't in the phrase. | That the search ends is only tested. So is the wording. |
-| No method of the logbook loses or changes a try or a nudge, or lowers a count of hints. Logging at one berth leaves the others alone, and the same try or nudge isn't logged twice. A nudge changes no try or hint. A berth's medal is the best outcome among its tries. | That the page saves this logbook, and never puts another in its place, is only tested. So is each berth's having a name of its own. The browser can lose a save (see Limits). |
+| No method of the logbook loses or changes a try or a nudge, or lowers a count of hints. Logging at one berth leaves the others alone, and the same nudge isn't logged twice. A phrase is logged again only if it does better than before. A nudge changes no try or hint. A berth's medal is the best outcome among its tries. | That the page saves this logbook, and never puts another in its place, is only tested. So is each berth's having a name of its own, and that Copy results gives its medal. The browser can lose a save (see Limits). |
 | The page logs only tries that a berth has judged (app.stet). | It covers `log.record`, which is the one way to log a try today, and rests on Stet's experimental model of pages. That it's the berth on show is only tested. |
 
 ## What's checked as it runs
@@ -151,14 +156,15 @@ set aside, and the game starts with an empty one.
   grip. These are `tested claim`s in deck.stet and pull.stet, tried after each event in the page tests.
 - Saving and sharing the log, and the notice for one that can't be read. site/src/log_sample.json is a
   log as players' browsers held it before there was a mate.
-- The mate, against a plain model, for every phrase of the lessons, a week of dawns and some tight ropes.
-  No test times the search, or stops its worker from loading. Both were tried by hand.
+- The mate, against a plain model, for every phrase of the lessons, a week of dawns, two in a gale and
+  some tight ropes. No test times the search, or stops its worker from loading. Both were tried by hand.
 - The half second between hints, by mouse, touch and key.
 - All that's drawn. Generated tangles, on each length of rope and at each stage of a pull, have to keep
   the middle of the rope in the picture, with pinched letters touching and no letter hiding another.
   Nothing but the waves may be painted over a letter. The rope, its pinches, the chart's brackets and
   dots, the moons and the tide table's water are read back from the page, and so is how wide a pinch
-  is painted as it closes. Nothing checks the scenery, or the rest of how it all looks.
+  is painted as it closes. Nothing checks the scenery, beyond that a gale's storm is there and behind the
+  rope, or the rest of how it all looks.
 - The page itself: typing, picking, dragging, tracing by pointer and by key, interrupted pulls, reloads,
   two tabs, midnight, and what a phone has in view. A test plays the sounds, but nothing checks how they
   sound.
@@ -167,7 +173,7 @@ set aside, and the game starts with an empty one.
 
 | In site/src | What it has |
 |-|-|
-| rules/ | Loops, phrases, tides, lessons, the mate and the logbook, with no page in them |
+| rules/ | Loops, phrases, tides, gales, lessons, the mate and the logbook, with no page in them |
 | shapes/ | The geometry of the tangle, its motion and the chart |
 | views/ | The harbor, the chart and the controls, each with its style sheet |
 | The files at the top | The page, and its state: the deck, the pull, the log, the mate's reckoning, and so on |

@@ -1,0 +1,64 @@
+# Reviews
+
+## January 9, 2027, at 63cfb22
+
+One bug, which needs a tab from an older release. None was found in the game's rules or its answers.
+
+### What was tried
+
+It was all done on the released site in Chromium, except the first line.
+
+- The bosun's best at every sailing of 1,500 days from December 13, 2026, against a separate model.
+- 205 pulls at 24 sailings, calm and in a gale, against a separate model: the verdict, the letters, the
+  chart's dots, the marks, the mate's count and nudge, and Copy results after a reload. All agreed.
+- The mate at its hardest in those days (57,984 phrases on one night, and a count of 6 on another),
+  with and without its worker. The longest wait was 0.8 seconds.
+- Odd text, half-composed input, the fullest practice rope, dragging by mouse and by key, undo, double
+  clicks and taps, and turning the screen during a pull.
+- Midnight, zones on both sides of the date line, and locales with other calendars.
+- Two tabs, tabs from before the mate and before the gale, full or blocked storage, a killed browser,
+  and a log that was cut short and then put back.
+
+Other browsers, a real phone, a screen reader and the sounds weren't tried.
+
+### Bugs
+
+**1. A tab from before the mate loses its tries, hints and medals.**
+
+- **Input.** On January 9, 2027, serve the release of a30346b, and open Today's tide in tab A. Serve
+  the current release at the same address, and open Today's tide in tab B. In B, pull BACON at dawn. In
+  A, press Ask the bosun, pull GOLD YARD OAR, and then reload. Use the real clock: the result changed
+  when the tabs had fake clocks that started at the same time.
+- **Right answer.** Dawn has its star, two tries and one hint. README.md's Limits say that such a tab
+  drops only the nudges, and that "Tries and hints are safe." TICKET.md accepts the limit on those terms.
+- **What it did.** A showed "A perfect hitch!" and listed the try and the hint, with the notice "Your
+  changes couldn't be saved on this device." Neither reached the log. After the reload, dawn had only
+  BACON, with no star and no hint. It was the same whether or not B had asked the mate. If it had, the
+  nudge was kept, where README.md says that it's dropped. A tab from before the gale saved as it should.
+
+### For the owner to decide
+
+Each of these is a gap that README.md or a claim names, and each was seen.
+
+- **A killed browser loses a new medal, and nothing says so.** A star was won, and the browser was
+  killed a second later. It reopened with no log.
+- **Two tabs that save at the same instant lose one save.** Hints at dawn and at noon, timed by a script,
+  lost one in 10 runs of 10. A person could hardly do that.
+- **One bad value sets the whole log aside.** With one lesson's `hints` at -1, every day's medals went.
+  The page says so, but offers no way to get them back.
+- **An edited log is believed.** Copy results passed on "Dawn: ⭐ grip 99, 1 try".
+- **A tab from before the gale wins medals that the gale refuses.** At dawn on February 26, ANGLER EAGER
+  went adrift in a new tab and then held in an old one. The new tab listed the phrase twice, and copied
+  "⚓ grip 4, 2 tries" under "in a gale", where the tide is 5. So "The same phrase counts once" has an
+  exception.
+- **About half of a gale's sailings can be held only with a star.** That's 324 of the 630 in those 1,500
+  days. At 18 of them the gale adds nothing.
+- **A pick drops a mistyped word without saying so.** At night on March 1, typing LAST WADE ROWR and
+  picking ALOFT leaves LAST WADE ALOFT.
+- **A word can be "unfinished" though no ending would help.** That night, LAST LAS and ALOFT LAST WADE TRA
+  are both calmly called unfinished. LAST is already used, and TRAWLER wouldn't fit.
+
+### Also seen
+
+Type "straße" in the phrase's field, select it all and type "onion", and the field holds "nion". A bare
+field that's styled in capitals does the same, so the fault is Chromium's.

@@ -117,29 +117,40 @@ The mate works at every sailing and lesson, but not on the practice rope:
 
 ## What's proved
 
-These hold for every input, in each call that returns. Nothing proves that a call doesn't panic, or
-that it ends. The claims are in site/src/rules, apart from the two that name another file.
+The rules below are proved for every input. Here a *berth* is a sailing or a lesson. A phrase *may be
+tied* if it isn't empty, its words are in the locker, none is used twice, and it fits the rope.
+
+They all share two gaps:
+
+- **What you see is only tested.** The proofs cover the answers that the rules work out. They don't
+  cover the page's asking about the right phrase and berth, or its wording and drawing of the answer.
+- **Nothing proves that an answer comes.** A call might panic, or a search might never end.
 
 | Proved | Where the proof stops |
 |-|-|
-| The loops are exactly the first and second of each letter, the third and fourth, and so on, and no two share a letter. | |
-| Grip counts each pair of loops whose ends alternate, once. Loops that are nested or side by side never count. The list of grips has each such pair just once, and the chart is given that many dots (shapes/brackets.stet). | Where the dots go is only tested. |
-| The loops that run out are exactly those that grip no other. Each goes once, from the ferry's end. The rest remain, and have the grip of the whole. | Showing that, step by step, is only tested. |
-| Typed text is split into words at spaces and the ten marks, with A to Z made small and nothing else changed. The rope's letters are those words, end to end. | What counts as a space is Stet's `Char.is_space`. |
-| A phrase can be tried against a tide exactly when it isn't empty, its words are in the locker, none is used twice, and it fits the rope. The practice rope takes any letters from A to Z that fit, and finds a true reason for refusing any others. | |
-| Once a word is typed at a berth, a reason is found exactly when the ferry can't pull, and it's a true one. It's "unfinished" exactly when the phrase fits the rope, and its only trouble is a last word that's still being typed and begins one from the locker. | The advice's wording and style are only tested. So is telling whether a space follows the last word. |
-| For a phrase that may be tied, the letters worked out for drawing are the letters that are judged. | This needs a locker's words to be plain letters, which is checked each time that one is stocked. That the page draws those letters is only tested. |
-| A phrase holds exactly when its remaining grip meets the demand, and is perfect exactly when it equals the bosun's. | The words of the verdict are only tested. |
-| No phrase that may be tied has more grip than the bosun's, or as much from less rope. | |
-| Every tide demands at least 1, and no more than the grip of the bosun's phrase, which may be tied on that rope. So every sailing and lesson can be won. Any locker that has a phrase with some grip makes a berth. | That a good enough locker is found for every day is only tested. |
-| A sailing has its own length of rope, only built-in words, and enough grip in its locker. Without a gale, it demands that day's share of the bosun's grip, rounded up. The share is 55% at the quarters, and rises to 85% at the new and the full moon. | The moon's phase on a date, the figures for each sailing and the size of its locker are only tested. |
-| A sailing has a gale exactly on the Fridays from January 15, 2027 on. The gale adds the sailing's figure to the moon's share, up to the bosun's best, and the amount that's given for it is the amount that it added. It leaves the locker, the rope and the bosun's phrase alone. It never lowers a demand, makes a phrase do better or costs one its star. Every other day's sailing is the moon's alone. | The figures 1, 2 and 3 are only tested, and the weekday is Stet's `Date.weekday`. That the page prints that amount, its other signs of a gale, and that lessons and practice have none, are only tested. |
-| Picking a locker's word that fits the rope puts it in or takes it out, and never turns a phrase that may be tied into one that may not, unless it leaves it empty. The other words stay in order, and only as many come off the end as have to. | What a pick does to a phrase that has a mistake or a half-typed word in it is only tested. |
-| A word's marks are exactly its letters that would pair with one on the rope, if it came next. | That they're shown, for the letters that are drawn and only in words that aren't in the phrase, is only tested. |
-| The mate has a goal exactly when the phrase is a logged try and the berth has no star. It's to hold exactly when no try has. | That the page asks about the berth and the phrase on show, and hides the count during a pull, is only tested. |
-| Every phrase that may be tied and is short of the goal gets a count, which is exactly the fewest changes that reach it. Its nudge gives the kind and the word of a change that brings the goal one nearer, and no other such change leaves more grip or wins the tie. A nudge has no word that isn't in the phrase. | That the search ends is only tested. So is the wording. |
-| No method of the logbook loses or changes a try or a nudge, or lowers a count of hints. Logging at one berth leaves the others alone, and the same nudge isn't logged twice. A phrase is logged again only if it does better than before. A nudge changes no try or hint. A berth's medal is the best outcome among its tries. | That the page saves this logbook, and never puts another in its place, is only tested. So is each berth's having a name of its own, and that Copy results gives its medal. The browser can lose a save (see Limits). |
-| The page logs only tries that a berth has judged (app.stet). | It covers `log.record`, which is the one way to log a try today, and rests on Stet's experimental model of pages. That it's the berth on show is only tested. |
+| **Loops.** The first and second of each letter make a loop, as do the third and fourth, and so on. There are no other loops, and no two share a letter. | |
+| **Grip** counts each pair of loops whose ends alternate, once. Loops that are nested or side by side never count. The chart is given that many dots. | Where the dots go is only tested. |
+| **The pull.** Exactly the loops that grip no other run out, once each, from the ferry's end. Losing them costs no grip. | |
+| **Typing.** Text is split into words at spaces and the ten marks above. A to Z are made small, and nothing else is changed. | What counts as a space is Stet's `Char.is_space`. |
+| **Tying.** A berth judges exactly the phrases that may be tied. The letters that it judges are the words end to end, and are the same ones that are given for drawing. | This needs a locker's words to be plain letters, which is checked each time that one is stocked. |
+| **The practice rope** takes any letters from A to Z that fit, and gives a true reason for refusing anything else. | |
+| **Advice.** Once a word is typed at a berth, there's a complaint exactly when the phrase may not be tied, and it's a true one. It's "unfinished" exactly when the letters fit, and the only trouble is a last word that's still being typed and is the start of a locker word. | That locker word may be in the phrase already, or too long for the rope that's left. Telling whether a word is still being typed is only tested. |
+| **Picking** a locker word puts it in or takes it out. The other words stay in order, and only as many come off the end as have to. What's left may be tied, or is empty. | This is for a word that fits the rope, and a phrase that's empty or may be tied. Picking after a mistake or a half-typed word is only tested. |
+| **The verdict.** A phrase holds exactly when its grip meets the demand, and earns a star exactly when it equals the bosun's. | |
+| **The bosun's phrase** may be tied. No other that may be tied has more grip, or as much from less rope. | That the hints spell it out is only tested. |
+| **Every berth can be won.** Its tide demands at least 1, and no more than the bosun's grip. | That a good enough locker is found for every day is only tested. |
+| **A sailing** has its own length of rope, only built-in words, and a locker that allows its least grip. Without a gale, it demands the moon's share of the bosun's grip, rounded up. That rises from 55% at the quarters to 85% at the new and the full moon. | The moon's phase on a date is only tested. So are the figures for ropes, lockers and least grips, and that everyone gets the same lockers. |
+| **A gale** blows at the sailings of every Friday from January 15, 2027 on, and changes no other day. It adds the sailing's figure to the demand, up to the bosun's best, and the amount given for the orders is what it added. It leaves the locker, the rope and the bosun's phrase alone. It never makes a phrase do better, and never costs one its star. | The figures 1, 2 and 3 are only tested, as is that lessons and practice have no gale. The weekday is Stet's `Date.weekday`. |
+| **A word's marks** are exactly its letters that would pair with one on the rope, if it came next. | |
+| **The mate's goal.** The mate helps exactly when the phrase is a logged try and the berth has no star. The goal is to hold until some try has held, and then to match the bosun. | |
+| **The count** is exactly the fewest changes that reach the goal. Every phrase that may be tied and is short of the goal gets one. | |
+| **The nudge** is for a change that brings the goal one nearer. Of those changes, it leaves the most grip, with ties settled as above. It names no word that isn't in the phrase. | |
+| **The logbook.** Logging never loses or changes a try or a nudge, lowers a count of hints, or touches another berth. A try is logged unless its phrase has already done at least as well there. A nudge is logged once for a phrase, and changes no try or hint. | This is about the logbook in memory. Saving it, reading it back and keeping each berth under its own name are only tested. A save can be lost, and a log that can't be read is replaced by an empty one. |
+| **A berth's medal** is the best that any of its logged tries earned. | A saved try isn't judged again (see Limits). |
+| **The page logs only tries that a berth has judged.** | It covers `log.record`, which is the one way to log a try today, and rests on Stet's experimental model of pages. |
+
+The claims are in site/src/rules, except for the chart's dots, in site/src/shapes/brackets.stet, and the
+last one, in site/src/app.stet.
 
 ## What's checked as it runs
 

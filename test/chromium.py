@@ -111,6 +111,10 @@ class Tab:
         self.send("Page.navigate", url=self.site.url)
         self.wait_for("#phrase")
 
+    def open_log(self, text):
+        self.run("text => localStorage.setItem('logbook', text)", text)
+        self.load()
+
     def texts(self, selector):
         return self.run("s => [...document.querySelectorAll(s)].map(it => it.textContent.trim())", selector)
 

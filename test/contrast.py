@@ -1,7 +1,9 @@
 #!/usr/bin/env -S python3 -B
 """Checks by the screen's pixels that the page can be read in a dark and a light contrast theme."""
+import json
 import os
 import sys
+from concurrent.futures import ThreadPoolExecutor
 
 from chromium import Browser, Site, Tab
 
@@ -23,8 +25,6 @@ WRAP_TEXTS = """selector => {
     ink.append(text)
   }
 }"""
-
-UNWRAP_TEXTS = "() => document.querySelectorAll('.ink').forEach(ink => ink.replaceWith(ink.firstChild))"
 
 LETTER_BOXES = """selector => [...document.querySelectorAll(selector)].flatMap(ink =>
   [...ink.textContent.matchAll(/[a-z0-9]/gi)].map(letter => {
@@ -61,6 +61,29 @@ CONTRASTS = """async (pictures, boxes) => {
   })
 }"""
 
+# What the page says without words, and the style that would take each away.
+SIGNS = {
+    "mark": "text-decoration: none",
+    ".lit": "background: none",
+    ".counted": "fill: none",
+    ".pips span": "visibility: hidden",
+    ".water": "visibility: hidden",
+    ".medal": "visibility: hidden",
+    ".gale-mark": "visibility: hidden",
+    ".day > svg": "visibility: hidden",
+}
+
+# A star, an anchor and a try that went adrift, in the gale of the 15th and on two earlier days.
+LOG = {"entries": {
+    f"2027-01-{day} {sailing}": {"trials": [{"words": phrase.split(), "grip": grip, "outcome": outcome}]}
+    for day in ["01", "08", "15"]
+    for sailing, phrase, grip, outcome in [
+        ("dawn", "turn turnip", 6, "perfect"),
+        ("noon", "travel trade", 9, "moored"),
+        ("night", "iron rain", 3, "adrift"),
+    ]
+}}
+
 faults = []
 
 
@@ -87,48 +110,97 @@ class ThemedTab(Tab):
                 faults.append(f"{self.theme}: {name} has a contrast of {contrast:.1f}")
 
     def expect_readable(self, selector):
+        """This ends with a reload, since the page can't go on once its texts have been wrapped."""
         self.run(WRAP_TEXTS, selector)
         self.expect_contrast(LETTER_BOXES, ".ink", ".ink { visibility: hidden }", FOR_TEXT)
-        self.run(UNWRAP_TEXTS)
+        self.load()
 
-    def expect_seen(self, selector, hiding="visibility: hidden"):
-        self.expect_contrast(BOXES, selector, f"{selector} {{ {hiding} !important }}", FOR_SIGNS)
+    def expect_seen(self, sign, root="body"):
+        self.expect_contrast(BOXES, f"{root} {sign}", f"{sign} {{ {SIGNS[sign]} !important }}", FOR_SIGNS)
+
+    def expect_all_clear(self, root="body"):
+        for sign in SIGNS:
+            if self.texts(f"{root} {sign}"):
+                self.expect_seen(sign, root)
+        self.expect_readable(root)
 
 
 def check_locker(tab):
     tab.click("4")
     assert tab.texts(".locker button") == ["boat", "oats", "sea", "tar"]
     assert tab.texts(".locker mark") == list("oat" "a" "ta")
+    tab.expect_seen("mark")
     tab.expect_readable(".locker")
-    tab.expect_seen("mark", hiding="text-decoration: none")
 
     tab.click("Today’s tide")
     tab.click("Night")
     tab.type("TRUE PARROT")
     assert len(tab.texts(".locker button")) == 12 and tab.texts("[aria-label=near] mark") == list("ear")
+    tab.expect_seen("mark")
     tab.expect_readable(".locker")
-    tab.expect_seen("mark", hiding="text-decoration: none")
 
 
 def check_gauge_and_tide_table(tab):
+    tab.click("Today’s tide")
+    tab.click("Night")
     assert tab.pull("TRUE PARROT TUG") == "Adrift! A grip of 2 is 11 short of the tide."
     assert len(tab.texts(".pips span")) == 16 and len(tab.texts(".pips .lit")) == 2
-    tab.expect_seen(".lit", hiding="background: none")
+    tab.expect_seen(".lit")
 
     tab.click("Tide table")
     assert tab.texts(".day[aria-current]") == ["9"]
-    tab.expect_readable(".day[aria-current]")
     tab.expect_seen(".water")
     water = [box["height"] for _, box in tab.run(BOXES, ".water")]
     january_8, december_31 = water[-2], water[-10]
     assert january_8 > december_31 + 20
+    tab.expect_readable(".day[aria-current]")
 
 
-site = Site(os.environ["SITE"])
-for theme in ["dark", "light"]:
+def check_every_screen(tab):
+    tab.resize(1280, 960)
+    tab.open_log("unreadable")
+    tab.click("2")
+    tab.expect_all_clear()
+
+    tab.click("Practice")
+    tab.expect_all_clear()
+    tab.click("Practice")
+    tab.type("R2D2 onion")
+    tab.expect_all_clear()
+
+    tab.open_log(json.dumps(LOG))
+    tab.click("IRON RAIN")
+    tab.wait_for(".count")
+    tab.click("Ask the mate")
+    tab.click("Ask the bosun")
+    tab.expect_all_clear()
+
+    tab.click("Noon")
+    tab.expect_all_clear()
+
+    tab.click("Dawn")
+    tab.pull("turn turnip")
+    tab.click("Copy results")
+    tab.wait_for(".toast")
+    tab.expect_all_clear()
+
+    # A day's number, moon, gale and medals are most crowded on a small phone.
+    for width in [1280, 320]:
+        tab.resize(width, 800)
+        tab.click("Tide table")
+        tab.expect_all_clear("dialog")
+
+
+def check_theme(theme):
     with Browser() as browser:
         tab = ThemedTab(browser, site, theme)
         check_locker(tab)
         check_gauge_and_tide_table(tab)
+        check_every_screen(ThemedTab(browser, site, theme, day=15))
 
-sys.exit("\n".join(dict.fromkeys(faults)) or None)
+
+site = Site(os.environ["SITE"])
+with ThreadPoolExecutor() as pool:
+    list(pool.map(check_theme, ["dark", "light"]))
+
+sys.exit("\n".join(sorted(set(faults))) or None)

@@ -5,7 +5,7 @@ together into loops. Two loops grip only if their ends alternate, as O and N do 
 ferry pulls, the loose loops run out one by one, and you see whether the rest holds against the tide.
 
     stet run --watch    # serves it at http://127.0.0.1:8080
-    stet test           # runs the tests
+    stet test           # runs the tests, and with --scripts those in test/, which need Python
     stet prove          # proves the claims
     stet release        # writes the site to site/dist
 
@@ -61,6 +61,8 @@ Beyond the brief:
 - On a screen under 640 pixels wide, the locker comes straight after the harbor, so that at 390 by 664
   the whole tangle, the verdict, the mate and every word fit in view together. The rest may need a
   scroll. Nothing covers the control that has the focus, so toasts are at the top there.
+- In a dark or a light contrast theme, every word and number can be read, and the locker's marks, the
+  gauge's lit pips, the medals and the tide table's water all show. The harbor keeps its own colors.
 - A try, a hint or a nudge that's been logged stays logged, so a later, worse try never costs a medal.
 - Whenever the page opens on a saved log that it can't read, it says so, and starts afresh. The notice
   stays until the first try or hint is saved. The old text is then kept under `logbook.unread`, though
@@ -176,6 +178,9 @@ set aside, and the game starts with an empty one.
   dots, the moons and the tide table's water are read back from the page, and so is how wide a pinch
   is painted as it closes. Nothing checks the scenery, beyond that a gale's storm is there and behind the
   rope, or the rest of how it all looks.
+- Contrast themes, by test/contrast.py, which measures the pixels of each letter and sign on each kind of
+  screen, apart from the text in the phrase's field. It uses Chromium's two stand-in themes, and Windows
+  itself hasn't been tried.
 - The page itself: typing, picking, dragging, tracing by pointer and by key, interrupted pulls, reloads,
   two tabs, midnight, and what a phone has in view. A test plays the sounds, but nothing checks how they
   sound.

@@ -71,3 +71,8 @@ h1 { font-size: 1.75rem; }
 @media (prefers-reduced-motion: reduce) {
   *, ::before, ::after { animation: none !important; transition: none !important; }
 }
+
+/* A contrast theme has its own color for what's disabled, which mustn't be faded as well. */
+@media (forced-colors: active) {
+  button:is(:disabled, [aria-disabled="true"]) { border-color: GrayText; color: GrayText; opacity: 1; }
+}

@@ -37,3 +37,8 @@
   color: #fffaf0;
   translate: 0 2px;
 }
+
+/* A contrast theme gives a mark the color that suits a yellow highlight, which this hasn't got. */
+@media (forced-colors: active) {
+  .locker mark { color: ButtonText; }
+}

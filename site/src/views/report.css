@@ -33,3 +33,8 @@ strong { margin-right: 0.2em; color: #ffd873; font: 700 1.5rem / 1 var(--font-he
   .pips { gap: 2px; }
   .pips span { width: 7px; height: 14px; }
 }
+
+/* A contrast theme takes away any background that isn't one of its own colors. */
+@media (forced-colors: active) {
+  .pips .lit { background: CanvasText; }
+}

@@ -27,3 +27,13 @@
 footer { display: flex; flex-wrap: wrap; gap: 4px 16px; align-items: center; justify-content: start; }
 footer > span { display: flex; gap: 6px; align-items: center; font-size: 0.9rem; }
 footer button { margin-left: auto; }
+
+/* In a contrast theme the water is a strong color, so whatever stands in it has a plain backing. */
+@media (forced-colors: active) {
+  .day[aria-current] { forced-color-adjust: auto; background: ButtonFace; color: ButtonText; }
+  .water { background: Highlight; }
+  .day b, .day :global(:is(.medal, .gale-mark > svg)) { border-radius: 3px; background: ButtonFace; }
+  .day b { margin-left: -2px; padding: 0 2px; }
+  .day > svg { border-radius: 50%; background: ButtonFace; }
+  .day circle { stroke: ButtonText; }
+}

@@ -1,6 +1,7 @@
-import test_tabs { BrowserTab, css, open_blank_tab, open_tab }
+import json { Json }
+import test_tabs { BrowserTab, css, open_blank_tab, open_tab, wait }
 
-import ./helpers { go_to_february, open_today, report_of, text_at, try_out }
+import ./helpers { go_to_february, january, open_today, report_of, text_at, try_out }
 
 with test_tabs
 
@@ -123,6 +124,81 @@ test "the notice shows each time that the page opens on a log that it can't read
   for _ in 0..2 {
     expect tab.is_visible(notice) == not is_readable
     expect tab.stored(:local, "logbook") == text
+    tab.reload()
+  }
+}
+
+// All that a tab from before the mate knows of a log. These mustn't follow the page's own types.
+data OldLog { entries: Map<Text, OldEntry> = Map() }
+data OldEntry { trials: List<OldTrial> = [], hints: u8 = 0 }
+data OldTrial { words: List<Text>, grip: Int, outcome: OldOutcome }
+type OldOutcome = adrift | moored | perfect
+OldLog is Json
+OldEntry is Json
+OldTrial is Json
+OldOutcome is Json
+
+// Such a tab refuses to save over anything that it wouldn't write back, as slow/old_tabs.py shows.
+fn win_dawn_in_an_old_tab(tab: BrowserTab) {
+  text = tab.stored(:local, "logbook") else json.encode(OldLog {})
+  var old_log = json.decode<OldLog>(text)
+  expect json.encode(old_log) == text
+  edit dawn = old_log.entries.get_or_insert("2027-01-09 dawn", OldEntry {})
+  dawn.hints += 1
+  dawn.trials.push(OldTrial { words: ["gold", "yard", "oar"], grip: 5, outcome: :perfect })
+  tab.store(:local, "logbook", json.encode(old_log))
+}
+
+// BACON at dawn on January 9, as each release has saved it, with any other fields of its entry.
+fn log_with_bacon(fields: Str) -> Text {
+  `{"entries":{"2027-01-09 dawn":{"trials":[{"words":["bacon"],"grip":0,"outcome":"adrift"}],`
+    + fields
+    + "}}}"
+}
+
+type Deed = nothing | sound | new_try | hint | nudge
+
+test "whatever the page does to any release's log, an old tab can save, and nothing is lost"
+    with Clock = january(9) {
+  set_time_limit(120s)
+  (fields, was_nudged) = each(
+    (`"hints":0`, false),
+    (`"hints":0,"nudged":[]`, false),
+    (`"hints":0,"nudged":[["bacon"]]`, true),
+  )
+
+  deed = each(Deed.all)
+  tab = open_with(log_with_bacon(fields))
+  tab.click("Tie BACON again")
+  wait(50ms)
+  match deed {
+    :nothing => {}
+    :sound => tab.click("Sound")
+    :new_try => try_out(tab, "gold")
+    :hint => tab.click("Ask the bosun")
+    :nudge => tab.click("Ask the mate")
+  }
+
+  win_dawn_in_an_old_tab(tab)
+  tab.reload()
+  tab.click(css(".segmented button", text: "Dawn"))
+  tab.click("Copy results")
+  tries = if deed == :new_try { "3 tries" } else { "2 tries" }
+  hints = if deed == :hint { "2 hints" } else { "1 hint" }
+  nudges = if was_nudged or deed == :nudge { ", 1 nudge" } else { "" }
+  expect tab.copied()?.lines().get(1) == "Dawn: ⭐ grip 5, {tries}, {hints}{nudges}"
+}
+
+test "a log that the mate's release saved opens with its try, its hint and its nudge"
+    with Clock = january(9) {
+  tab = open_with(log_with_bacon(`"hints":1,"nudged":[["bacon"]]`))
+  for _ in 0..2 {
+    tab.click("Tie BACON again")
+    wait(50ms)
+    expect text_at(tab, ".mate p")
+      == "3 changes from holding. The mate would swap BACON for another word."
+    expect tab.count(css(".tries li")) == 1
+    expect text_at(tab, ".tries .hint") == "The bosun would begin with GOLD."
     tab.reload()
   }
 }

@@ -3,6 +3,7 @@
 
 Stet's page tests can only run one release. Run this from the project's top, after any change to what's saved.
 """
+import itertools
 import os
 import subprocess
 import sys
@@ -62,7 +63,8 @@ def expect_dawn(browser, result):
     tab = open_dawn(browser, CURRENT)
     tab.run("() => { navigator.clipboard.writeText = async text => { window.copied = text } }")
     press(tab, "Copy results")
-    assert tab.run("() => copied").splitlines()[1] == f"Dawn: ⭐ grip 5, {result}"
+    line = tab.run("() => copied").splitlines()[1]
+    assert line == f"Dawn: ⭐ grip 5, {result}", line
 
 
 # A star that's won in a tab from before the mate is kept.
@@ -72,6 +74,14 @@ for asks_the_mate in [False, True]:
         try_bacon(open_dawn(browser, CURRENT), asks_the_mate)
         win_the_star(old)
         expect_dawn(browser, "2 tries, 1 hint" + ", 1 nudge" * asks_the_mate)
+
+# So is one that's won in a tab with the mate, whatever this release has saved.
+with Browser() as browser:
+    old, new = open_dawn(browser, WITH_THE_MATE), open_dawn(browser, CURRENT)
+    new.run("() => document.querySelector('[aria-label=Sound]').click()")
+    try_bacon(new, asks_the_mate=True)
+    win_the_star(old)
+    expect_dawn(browser, "2 tries, 1 hint, 1 nudge")
 
 # A log that the mate's release saved opens whole.
 with Browser() as browser:
@@ -83,5 +93,27 @@ with Browser() as browser:
     tab.wait_for(".count")
     assert tab.texts(".mate p") == ["3 changes from holding. The mate would swap BACON for another word."]
     assert tab.texts(".tries li button") == ["BACON"] and tab.texts(".tries .hint b") == ["GOLD"]
+
+# The three releases share a log, even if an old one is opened last, as from a browser's cache.
+for order in itertools.permutations([BEFORE_THE_MATE, WITH_THE_MATE, CURRENT]):
+    with Browser() as browser:
+        tabs = {folder: open_dawn(browser, folder) for folder in order}
+        try_bacon(tabs[CURRENT], asks_the_mate=True)
+        tabs[WITH_THE_MATE].pull("GOLD")
+        tabs[WITH_THE_MATE].wait_for(".count")
+        press(tabs[WITH_THE_MATE], "Ask the mate")
+        assert tabs[WITH_THE_MATE].texts(".nudge")
+        tabs[CURRENT].pull("OAR")
+        time.sleep(0.6)
+        win_the_star(tabs[BEFORE_THE_MATE])
+        expect_dawn(browser, "4 tries, 1 hint, 2 nudges")
+
+# Opening this release is enough to let a tab from before the mate save again.
+with Browser() as browser:
+    old = open_dawn(browser, BEFORE_THE_MATE)
+    try_bacon(open_dawn(browser, WITH_THE_MATE), asks_the_mate=True)
+    press(open_dawn(browser, CURRENT), "Dawn")
+    win_the_star(old)
+    expect_dawn(browser, "2 tries, 1 hint, 1 nudge")
 
 print("The old tabs lost nothing.")

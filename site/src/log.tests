@@ -202,3 +202,40 @@ test "a log that the mate's release saved opens with its try, its hint and its n
     tab.reload()
   }
 }
+
+const not_saved = "Your changes couldn't be saved on this device."
+
+test "a save that fails is told of, and goes in with the next that doesn't"
+    with Clock = january(9) {
+  tab = open_with(log_with_bacon(`"hints":0`))
+  tab.set_storage_full(true)
+  tab.click("Sound")
+  try_out(tab, "gold")
+  tab.click("Ask the mate")
+  wait(1m)
+  expect tab.has_text(css("body"), not_saved)
+  expect tab.attribute("Sound", "aria-pressed") == "true"
+  expect tab.count(css(".tries li")) == 2 and tab.count(css(".nudge")) == 1
+  expect tab.stored(:local, "logbook") == log_with_bacon(`"hints":0`)
+
+  tab.set_storage_full(false)
+  tab.click("Sound")
+  try_out(tab, "gold yard oar")
+  expect not tab.has_text(css("body"), not_saved)
+  tab.reload()
+  tab.click(css(".segmented button", text: "Dawn"))
+  tab.click("Copy results")
+  expect tab.copied()?.lines().get(1) == "Dawn: ⭐ grip 5, 3 tries, 1 nudge"
+}
+
+test "each different log that can't be read is kept" {
+  tab = open_tab("/")
+  for text in ["one", "two", "two", "three"] {
+    tab.store(:local, "logbook", text)
+    tab.reload()
+    tab.click("Ask the bosun")
+  }
+
+  kept = ["", ".2", ".3", ".4"].map(ending => tab.stored(:local, "logbook.unread{ending}"))
+  expect kept == [some("one"), some("two"), some("three"), none]
+}

@@ -67,6 +67,8 @@ Beyond the brief:
 - Whenever the page opens on a saved log that it can't read, it says so, and starts afresh. The notice
   stays until the first try or hint is saved. The old text is then kept under `logbook.unread`, though
   nothing brings it back.
+- If the browser won't take a save, a toast says so until it's dismissed or a save works. What wasn't saved
+  stays on show, and goes in with the tab's next save.
 
 A gale blows on every Friday from January 15, 2027 on, but never on a lesson or the practice rope:
 
@@ -106,10 +108,18 @@ The mate works at every sailing and lesson, but not on the practice rope:
   is at the goal already, it gets no count.
 - **The log is kept in the browser's local storage.** Stet's guide says that a browser that's killed can
   lose a minute of saves there, and that two tabs that save within a few milliseconds can lose one.
-- **A tab that has been open since before there was a mate drops the nudges** if it saves a try or a
-  hint, since it doesn't know of them. Tries and hints are safe.
+- **Old tabs share the log.** Whatever this page has saved, a tab from before the mate can save its tries
+  and hints, and it keeps this page's nudges. A tab of an *interim* release, which has the mate but refuses
+  José on the practice rope, can save too. It doesn't show the nudges that this page has saved.
+- **An interim tab that saves anything can still block a tab of an older release** that was opened before
+  it. The blocked tab says "Your changes couldn't be saved on this device.", and the tries, hints and
+  nudges that it can't save are lost. Reloading it lifts the block.
+  - One from before the mate is blocked from each interim save of the log until this page next opens or
+    saves the log.
+  - One with the mate but no gales is blocked the other way round: from when this page opens or saves the
+    log until the next interim save of it. No form of the log suits both.
 - **A tab that has been open since before there were gales has none,** until it's reloaded. The medals
-  that it logs stand.
+  that it logs stand, and it can log a phrase a second time, if the gale had judged it differently.
 - **A count can come a moment late.** The mate searches in a worker while the ferry pulls, and keeps each
   answer until the page is reloaded. A try that's tied again after a reload, or for a new goal, waits
   for its search. That's usually too short to notice, but can be about a second on the rare night that
@@ -169,6 +179,9 @@ set aside, and the game starts with an empty one.
   grip. These are `tested claim`s in deck.stet and pull.stet, tried after each event in the page tests.
 - Saving and sharing the log, and the notice for one that can't be read. site/src/log_sample.json is a
   log as players' browsers held it before there was a mate.
+- Old tabs. The page tests have a model of one, and test/saves.py checks that the page leaves nothing that
+  would block one. slow/old_tabs.py builds real ones from git, and isn't part of the gate, so run it after
+  any change to what's saved. The two blocks in Limits were tried by hand.
 - The mate, against a plain model, for every phrase of the lessons, a week of dawns, two in a gale and
   some tight ropes. No test times the search, or stops its worker from loading. Both were tried by hand.
 - The half second between hints, by mouse, touch and key.

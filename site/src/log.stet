@@ -5,34 +5,69 @@ import time { Date }
 import ./rules/berth { Trial }
 import ./rules/jobs { Job }
 import ./rules/lessons { Lesson }
+import ./rules/log_text { has_field_of_nudges, logbook_in, text_of }
 import ./rules/logbook { Entry, Logbook }
 import ./rules/summary { summary_of }
+import ./saving
 
-live saved = storage.slot("logbook", Logbook())
+const key = "logbook"
+
+type Deed = tried(Trial) | hinted(u8) | nudged(List<Text>)
+
+live saved = storage.slot(key, Logbook(), from_text: logbook_in)
+
+// What has been done at each berth since the last save that worked.
+var unsaved: List<(Text, Deed)> = []
+
+live logbook = with_deeds(@saved.value, @unsaved)
 
 // This lasts until the next save, which first copies the old text to "logbook.unread".
 pub live is_unreadable = @saved.is_unreadable
 
-pub fn entry_for(job: Job) -> Entry { @saved.value.entry(job.log_name()) }
+pub fn entry_for(job: Job) -> Entry { @logbook.entry(job.log_name()) }
 
 // Whether the player has done nothing yet but lessons.
 pub fn is_apprentice() -> Bool {
-  @saved.value.entries.all((name, _) => Lesson.all.any(it => Job.lesson(it).log_name() == name))
+  @logbook.entries.all((name, _) => Lesson.all.any(it => Job.lesson(it).log_name() == name))
 }
 
-pub fn summary(day: Date) -> Text { summary_of(@saved.value, day) }
+pub fn summary(day: Date) -> Text { summary_of(@logbook, day) }
 
-pub fn record(job: Job, trial: Trial) {
-  name = job.log_name()
-  @saved.change(book => book.record(name, trial))
+pub fn record(job: Job, trial: Trial) { note(job, :tried(trial)) }
+
+pub fn note_hints(job: Job, hints: u8) { note(job, :hinted(hints)) }
+
+pub fn note_nudge(job: Job, words: List<Text>) { note(job, :nudged(words)) }
+
+fn note(job: Job, deed: Deed) {
+  @unsaved.push((job.log_name(), deed))
+  save()
 }
 
-pub fn note_hints(job: Job, hints: u8) {
-  name = job.log_name()
-  @saved.change(book => book.note_hints(name, hints))
+fn with_deeds(take book: Logbook, deeds: [(Text, Deed)]) -> Logbook {
+  for (name, deed) in deeds {
+    match deed {
+      :tried(trial) => book.record(name, trial)
+      :hinted(hints) => book.note_hints(name, hints)
+      :nudged(words) => book.note_nudge(name, words)
+    }
+  }
+
+  book
 }
 
-pub fn note_nudge(job: Job, words: List<Text>) {
-  name = job.log_name()
-  @saved.change(book => book.note_nudge(name, words))
+// The log is read again first, since this tab may not have heard of another's save.
+fn save() {
+  @saved.read_again()
+  if @is_unreadable and not saving.set_aside(key) { return }
+  if not saving.save(key, text_of(@logbook)) { return }
+  @saved.read_again()
+  @unsaved.clear()
+}
+
+// This is only done as the page opens. If it answered each save by a tab that writes the field of
+// nudges, that tab would never get to show one.
+task let_old_tabs_save {
+  text = Storage.get(:local, key) else return
+  if has_field_of_nudges(text) and not @is_unreadable { save() }
 }

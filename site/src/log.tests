@@ -138,7 +138,8 @@ OldEntry is Json
 OldTrial is Json
 OldOutcome is Json
 
-// Such a tab refuses to save over anything that it wouldn't write back, as slow/old_tabs.py shows.
+// Once a newer release has saved, such a tab refuses to save over anything that it wouldn't write
+// back.
 fn win_dawn_in_an_old_tab(tab: BrowserTab) {
   text = tab.stored(:local, "logbook") else json.encode(OldLog {})
   var old_log = json.decode<OldLog>(text)
@@ -156,7 +157,7 @@ fn log_with_bacon(fields: Str) -> Text {
     + "}}}"
 }
 
-type Deed = nothing | sound | new_try | hint | nudge
+type Act = nothing | sound | new_try | hint | nudge
 
 test "whatever the page does to any release's log, an old tab can save, and nothing is lost"
     with Clock = january(9) {
@@ -167,11 +168,11 @@ test "whatever the page does to any release's log, an old tab can save, and noth
     (`"hints":0,"nudged":[["bacon"]]`, true),
   )
 
-  deed = each(Deed.all)
+  act = each(Act.all)
   tab = open_with(log_with_bacon(fields))
   tab.click("Tie BACON again")
   wait(50ms)
-  match deed {
+  match act {
     :nothing => {}
     :sound => tab.click("Sound")
     :new_try => try_out(tab, "gold")
@@ -183,9 +184,9 @@ test "whatever the page does to any release's log, an old tab can save, and noth
   tab.reload()
   tab.click(css(".segmented button", text: "Dawn"))
   tab.click("Copy results")
-  tries = if deed == :new_try { "3 tries" } else { "2 tries" }
-  hints = if deed == :hint { "2 hints" } else { "1 hint" }
-  nudges = if was_nudged or deed == :nudge { ", 1 nudge" } else { "" }
+  tries = if act == :new_try { "3 tries" } else { "2 tries" }
+  hints = if act == :hint { "2 hints" } else { "1 hint" }
+  nudges = if was_nudged or act == :nudge { ", 1 nudge" } else { "" }
   expect tab.copied()?.lines().get(1) == "Dawn: ⭐ grip 5, {tries}, {hints}{nudges}"
 }
 
@@ -238,4 +239,26 @@ test "each different log that can't be read is kept" {
 
   kept = ["", ".2", ".3", ".4"].map(ending => tab.stored(:local, "logbook.unread{ending}"))
   expect kept == [some("one"), some("two"), some("three"), none]
+}
+
+test "what couldn't be saved is added to what another tab has saved meanwhile"
+    with Clock = january(9) {
+  tab = open_with(log_with_bacon(`"hints":0`))
+  tab.set_storage_full(true)
+  try_out(tab, "gold")
+  tab.set_storage_full(false)
+  win_dawn_in_an_old_tab(tab)
+  try_out(tab, "oar")
+  tab.reload()
+  tab.click(css(".segmented button", text: "Dawn"))
+  expect tab.texts(css(".tries li button")) == ["OAR", "GOLD", "GOLD YARD OAR", "BACON"]
+}
+
+test "a log that can't be read is left alone until it can be set aside" {
+  text = `{"entries": {"lesson nest": {"nudged": 7}}}`
+  tab = open_with(text)
+  tab.set_storage_full(true)
+  tab.click("Ask the bosun")
+  expect tab.has_text(css("body"), not_saved) and tab.is_visible(notice)
+  expect tab.stored(:local, "logbook") == text
 }

@@ -3,18 +3,27 @@ import browser
 import storage
 
 import ./rules/berth { Outcome }
+import ./saving
 
 // The steps of a pentatonic scale, in semitones.
 const scale = [0.0, 2.0, 4.0, 7.0, 9.0]
 
-live setting = storage.slot("sound", false)
-pub live is_on = @setting.value
+const key = "sound"
+
+live setting = storage.slot(key, false)
+
+// A choice that couldn't be saved still holds in this tab.
+var unsaved: Bool? = none
+
+pub live is_on = @unsaved else @setting.value
 
 // A browser allows sound only after a click or a key press, so this is made for the first note.
 var audio: AudioContext? = none
 
 pub fn switch() {
-  @setting.set(not @is_on)
+  choice = not @is_on
+  @unsaved = if saving.save(key, "{choice}") { none } else { choice }
+  @setting.read_again()
   bite(1)
 }
 

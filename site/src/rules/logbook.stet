@@ -14,6 +14,7 @@ pub type Logbook { pub readonly entries: Map<Text, Entry> = Map() }
     every name: Text { @entry(name).follows((old self).entry(name)) }
   }
 
+// A saved log is read as this, and log_text.stet has the form that's written.
 pub Logbook is Json
 
 spec fn Entry.follows(self, earlier: Entry) -> Bool {
@@ -22,7 +23,7 @@ spec fn Entry.follows(self, earlier: Entry) -> Bool {
     and earlier.nudged.is_prefix_of(@nudged)
 }
 
-pub fn Logbook.new() -> Logbook { Logbook {} }
+pub fn Logbook.new(take entries: Map<Text, Entry> = Map()) -> Logbook { Logbook { entries } }
 
 pub fn Logbook.entry(self, berth_name: Str) -> Entry { @entries.get(berth_name) else Entry {} }
 

@@ -225,7 +225,11 @@ test "a tab that hasn't heard of another's nudge and hint doesn't take them back
   try_out(tab, "moon old")
   try_out(tab, "honest sheet")
   saved = tab.stored(:local, "logbook") else ""
-  newer = saved.replace(`"hints":0,"nudged":[]`, `"hints":1,"nudged":[["moon","old"]]`)
+  newer = saved.replace(
+    `"hints":0`,
+    each(`"hints":1,"nudged":[["moon","old"]]`, `"hints":1},"2027-03-01 dawn nudged moon old":{`),
+  )
+
   tab.store(:local, "logbook", newer, is_heard: false)
   _ = ask_mate(tab)
   expect result_line(tab, 1) == "Dawn: ⚓ grip 4, 2 tries, 1 hint, 2 nudges"

@@ -1,6 +1,6 @@
-import test_tabs { BrowserTab, css, open_blank_tab, wait }
+import test_tabs { BrowserTab, becomes_true, css, open_blank_tab, wait }
 
-import ./helpers { attributes_at, open_practice, report_of }
+import ./helpers { attributes_at, january, open_practice, open_today, report_of }
 
 with test_tabs
 
@@ -88,4 +88,28 @@ test "Tab stops once at each loop, and a tap traces one until the focus moves on
   expect report_of(tab) == "The N loop grips O."
   tab.tap("Your phrase")
   expect report_of(tab) == "2 loops on the rope."
+}
+
+// Leaves the mouse at a point of the window.
+fn rest_mouse(tab: BrowserTab, x: F64, y: F64) {
+  harbor = tab.bounding_box(css("#harbor"))
+  tab.point_at(css("#harbor"), x - harbor.x, y - harbor.y)
+}
+
+test "a mouse that's left over the harbor doesn't wipe out the verdict" with Clock = january(9) {
+  set_time_limit(120s)
+  (x, y) = each((337.0, 410.0), (230.0, 412.0), (441.0, 238.0))
+  tab = open_today()
+  tab.set_frame_rate(10)
+  tab.click("Night")
+  tab.type("Your phrase", "TRUE PARROT TUG SPRAT")
+  wait(2s)
+  rest_mouse(tab, x, y)
+  tab.press("enter")
+  expect becomes_true(10s, () => tab.count(css(".report strong")) == 1)
+  wait(10s)
+  expect report_of(tab) == "A perfect hitch! A grip of 16 holds, and matches the bosun."
+  expect tab.count(css(".trace, .aside")) == 0
+  tab.hover(css(":nth-child(2 of .bead)"))
+  expect report_of(tab).starts_with("The R loop grips") and tab.count(css(".trace")) == 1
 }

@@ -92,8 +92,8 @@ test "Tab stops once at each loop, and a tap traces one until the focus moves on
 
 // Leaves the mouse at a point of the window.
 fn rest_mouse(tab: BrowserTab, x: F64, y: F64) {
-  harbor = tab.bounding_box(css("#harbor"))
-  tab.point_at(css("#harbor"), x - harbor.x, y - harbor.y)
+  game = tab.bounding_box(css(".page"))
+  tab.point_at(css(".page"), x - game.x, y - game.y)
 }
 
 test "a mouse that's left over the harbor doesn't wipe out the verdict" with Clock = january(9) {
@@ -112,4 +112,62 @@ test "a mouse that's left over the harbor doesn't wipe out the verdict" with Clo
   expect tab.count(css(".trace, .aside")) == 0
   tab.hover(css(":nth-child(2 of .bead)"))
   expect report_of(tab).starts_with("The R loop grips") and tab.count(css(".trace")) == 1
+}
+
+fn middle_of(tab: BrowserTab, target: Str) -> (F64, F64) {
+  box = tab.bounding_box(target)
+  ((box.x + box.width / 2.0).round(), (box.y + box.height / 2.0).round())
+}
+
+// The ways that letters come to a place where there were none.
+type Arrival = typing | pulling | resizing
+
+fn bring_letters(tab: BrowserTab, how: Arrival) {
+  match how {
+    :typing => tab.paste("Your phrase", "seesaw onion")
+    :pulling => tab.press("enter")
+    :resizing => tab.resize(1280, 700)
+  }
+
+  wait(if how == :pulling { 7s } else { 2s })
+}
+
+fn open_before(how: Arrival) -> BrowserTab {
+  tab = open_practice()
+  tab.set_frame_rate(3)
+  tab.focus("Your phrase")
+  if how != :typing { bring_letters(tab, :typing) }
+  tab
+}
+
+// The first tab finds where a letter will end up, so that the mouse can wait for it in the second.
+test "a letter that comes to a resting mouse traces nothing, until the player points at it" {
+  set_time_limit(120s)
+  (how, kind) = each(
+    (Arrival.typing, ".bead"),
+    (Arrival.typing, ".tile"),
+    (Arrival.pulling, ".bead"),
+    (Arrival.resizing, ".bead"),
+    (Arrival.resizing, ".tile"),
+  )
+
+  (place, name, is_by_click) = each((6, "O", false), (10, "N", true))
+  letter = ":nth-child({place + 1} of {kind})"
+  untouched = open_before(how)
+  bring_letters(untouched, how)
+  (x, y) = middle_of(untouched, css(letter))
+  said = report_of(untouched)
+  untouched.close()
+
+  tab = open_before(how)
+  rest_mouse(tab, x, y)
+  expect tab.count(css(":is(.bead, .tile):hover")) == 0
+  always(() => tab.count(css(".trace")) == 0, () => bring_letters(tab, how))
+
+  // Some browsers tell of a move that went nowhere.
+  rest_mouse(tab, x, y)
+  expect tab.count(css("{letter}:hover")) == 1 and tab.count(css(".trace")) == 0
+  expect report_of(tab) == said
+  if is_by_click { tab.pointer_down() } else { rest_mouse(tab, x + 1.0, y) }
+  expect report_of(tab).starts_with("The {name} loop grips") and tab.count(css(".trace")) == 1
 }

@@ -54,6 +54,9 @@ Beyond the brief:
 - There's no limit on tries. The same phrase counts once, and a pull doesn't count if its words or its
   sailing are changed, or the page is left, before the verdict. Tries and hints are saved in the
   browser. A half-typed phrase isn't.
+- Once a pull begins, its commentary and then its verdict stay on show until the player points at a
+  letter, by moving or pressing the mouse, by touch or by key. A letter that comes to a resting mouse
+  traces nothing.
 - A press that comes less than half a second after one that gave a word of the bosun's gives nothing
   and logs nothing, whether it's by mouse, touch or key. So a double click costs one hint.
 - While a pair's letters are still apart, a thread of their color joins them. It swells into a pinch
@@ -194,9 +197,9 @@ set aside, and the game starts with an empty one.
 - Contrast themes, by test/contrast.py, which measures the pixels of each letter and sign on each kind of
   screen, apart from the text in the phrase's field. It uses Chromium's two stand-in themes, and Windows
   itself hasn't been tried.
-- The page itself: typing, picking, dragging, tracing by pointer and by key, interrupted pulls, reloads,
-  two tabs, midnight, and what a phone has in view. A test plays the sounds, but nothing checks how they
-  sound.
+- The page itself: typing, picking, dragging, tracing by pointer and by key, a mouse at rest, interrupted
+  pulls, reloads, two tabs, midnight, and what a phone has in view. A test plays the sounds, but nothing
+  checks how they sound.
 
 ## The code
 

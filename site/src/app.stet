@@ -8,6 +8,7 @@ import ./rules/berth { Berth }
 import ./screen
 import ./sound
 import ./today
+import ./tracing
 import ./views/chart { Chart }
 import ./views/harbor { Harbor }
 import ./views/locker { Locker }
@@ -40,7 +41,7 @@ fn open(chosen: Section) {
 }
 
 view Page() {
-  <div class="page">
+  <div class="page" on.pointermove={tracing.follow(event)}>
     <header>
       <hgroup>
         <h1>"A Hitch in the Word"</h1>

@@ -6,6 +6,9 @@ import ./rules/loops { Loop, interlock }
 // The place of the letter that the pointer or the focus last came to.
 var pointed: Int? = none
 
+// Where the pointer is in the window.
+var pointer: (F64, F64)? = none
+
 pub live traceable: List<Loop> = if pull.is_under_way or pull.outcome == :adrift {
   []
 } else {
@@ -27,6 +30,15 @@ task let_go {
 }
 
 pub fn point_at(place: Int) { @pointed = place }
+
+// A browser says that the pointer has entered a letter that drifts under it, and some say that it
+// has moved. So only a move to a new position counts.
+pub fn move_over(place: Int, event: PointerEvent) {
+  if @pointer != some((event.client_x, event.client_y)) { point_at(place) }
+}
+
+// The page calls this for every move, after any letter has heard of it.
+pub fn follow(event: PointerEvent) { @pointer = (event.client_x, event.client_y) }
 
 // The focus may leave one letter while the pointer is on another.
 pub fn leave(place: Int) {

@@ -126,7 +126,7 @@ fn bring_letters(tab: BrowserTab, how: Arrival) {
   match how {
     :typing => tab.paste("Your phrase", "seesaw onion")
     :pulling => tab.press("enter")
-    :resizing => tab.resize(1280, 700)
+    :resizing => tab.resize(1280, 800)
   }
 
   wait(if how == :pulling { 7s } else { 2s })
@@ -135,6 +135,7 @@ fn bring_letters(tab: BrowserTab, how: Arrival) {
 fn open_before(how: Arrival) -> BrowserTab {
   tab = open_practice()
   tab.set_frame_rate(3)
+  if how == :resizing { tab.resize(1500, 1000) }
   tab.focus("Your phrase")
   if how != :typing { bring_letters(tab, :typing) }
   tab

@@ -82,7 +82,8 @@ view Tile(place: Int, x: F64, width: F64) {
       role="img"
       aria-label="{capital(letter)} at {place + 1}"
       tabindex={if is_stop { 0 } else { -1 }}
-      on.pointerenter={tracing.point_at(place)}
+      on.pointermove={tracing.move_over(place, event)}
+      on.pointerdown={tracing.point_at(place)}
       on.pointerleave={tracing.leave(place)}
       on.focus={tracing.point_at(place)}
       on.blur={tracing.leave(place)}

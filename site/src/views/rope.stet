@@ -32,7 +32,8 @@ pub view RopeDrawing(chain: [Point], rope: Rope, is_tied: Bool) {
     for place, letter in deck.letters key place {
       <g
         class="bead"
-        on.pointerenter={tracing.point_at(place)}
+        on.pointermove={tracing.move_over(place, event)}
+        on.pointerdown={tracing.point_at(place)}
         on.pointerleave={tracing.leave(place)}
         transform="translate({chain[point_of(place)].written()})"
       >

@@ -14,17 +14,20 @@ STARTED = time.time()
 
 
 class Site(http.server.ThreadingHTTPServer):
-    """Serves a folder on the loopback address."""
+    """Serves a folder on the loopback address. Its downloads hang while `flowing` is clear."""
 
     def __init__(self, folder):
         super().__init__(("127.0.0.1", 0), Download)
         self.folder = folder
         self.url = f"http://127.0.0.1:{self.server_port}/"
+        self.flowing = threading.Event()
+        self.flowing.set()
         threading.Thread(target=self.serve_forever, daemon=True).start()
 
 
 class Download(http.server.SimpleHTTPRequestHandler):
     def do_GET(self):
+        self.server.flowing.wait()
         self.directory = self.server.folder
         with contextlib.suppress(ConnectionError):
             super().do_GET()

@@ -14,23 +14,23 @@ STARTED = time.time()
 
 
 class Site(http.server.ThreadingHTTPServer):
-    """Serves a folder on the loopback address. Its downloads hang while `flowing` is clear."""
+    """Serves a folder on the loopback address."""
 
     def __init__(self, folder):
         super().__init__(("127.0.0.1", 0), Download)
         self.folder = folder
+        # This may hold up or spoil a download. It returns false if the file isn't then to be sent.
+        self.fate = lambda download: True
         self.url = f"http://127.0.0.1:{self.server_port}/"
-        self.flowing = threading.Event()
-        self.flowing.set()
         threading.Thread(target=self.serve_forever, daemon=True).start()
 
 
 class Download(http.server.SimpleHTTPRequestHandler):
     def do_GET(self):
-        self.server.flowing.wait()
         self.directory = self.server.folder
         with contextlib.suppress(ConnectionError):
-            super().do_GET()
+            if self.server.fate(self):
+                super().do_GET()
 
     def end_headers(self):
         self.send_header("Cache-Control", "no-store")

@@ -126,7 +126,8 @@ The mate works at every sailing and lesson, but not on the practice rope:
 - **A count can come a moment late.** The mate searches in a worker while the ferry pulls, and keeps each
   answer until the page is reloaded. A try that's tied again after a reload, or for a new goal, waits
   for its search. That's usually too short to notice, but can be about a second on the rare night that
-  has 50,000 phrases. If the worker can't be loaded, the page pauses to search by itself.
+  has 50,000 phrases. If the worker fails to load, or hasn't loaded two seconds after it's asked, the
+  page pauses to search by itself, and gives the same count.
 - **A bead's rim may lose a pixel** at the picture's left edge on a phone, though its letter stays whole.
   That's very rare with a locker's words, and about 1 in 300 with random letters on the practice rope.
 
@@ -186,7 +187,8 @@ set aside, and the game starts with an empty one.
   would block one. slow/old_tabs.py builds real ones from git, and isn't part of the gate, so run it after
   any change to what's saved. The two blocks in Limits were tried by hand.
 - The mate, against a plain model, for every phrase of the lessons, a week of dawns, two in a gale and
-  some tight ropes. No test times the search, or stops its worker from loading. Both were tried by hand.
+  some tight ropes. test/stalled.py has the worker's download fail, hang or come late, and wants the
+  count within five seconds of the verdict. The longest searches were only timed by hand.
 - The half second between hints, by mouse, touch and key.
 - All that's drawn. Generated tangles, on each length of rope and at each stage of a pull, have to keep
   the middle of the rope in the picture, with pinched letters touching and no letter hiding another.

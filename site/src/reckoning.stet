@@ -8,6 +8,9 @@ import ./rules/jobs { Job }
 import ./rules/logbook { Entry }
 import ./rules/mate { Advice, Goal, advice_for, goal_for }
 
+// This leaves the page three seconds to search by itself, and still have the count within five.
+const time_to_load_worker = 2s
+
 data Question { job: Job, words: List<Text>, goal: Goal }
 
 // An answer is kept under its question, so it can never be shown for another phrase or goal.
@@ -32,13 +35,30 @@ fn answer_to_show() -> (Goal, Advice)? {
 }
 
 // A search can go through thousands of phrases, so it's kept off the page's own thread, unless the
-// worker's script can't be loaded.
+// worker's script can't be loaded in time.
 task find_answer {
   restart on @question
 
   asked = @question else return
   berth = deck.berth else return
   if @answers.has(asked) { return }
-  answer = await worker.run(() => advice_for(berth, asked.words, asked.goal))
+  answer = if await is_worker_ready() {
+    await worker.run(() => advice_for(berth, asked.words, asked.goal))
+  } else {
+    none
+  }
+
   @answers[asked] = answer else advice_for(berth, asked.words, asked.goal)
+}
+
+// A download can hang without failing. It's an empty job that's timed, so that a long search isn't
+// taken for a stall, and begun again on the page's thread.
+fn is_worker_ready() -> Bool {
+  await race(
+    () => await worker.run(() => true) else false,
+    () => {
+      await sleep(time_to_load_worker)
+      false
+    },
+  )
 }

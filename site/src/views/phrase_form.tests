@@ -1,6 +1,6 @@
-import test_tabs { css }
+import test_tabs { css, wait }
 
-import ../helpers { open_practice, open_today, report_of, text_at, try_out }
+import ../helpers { january, open_practice, open_today, report_of, text_at, try_out }
 
 with test_tabs
 
@@ -100,4 +100,46 @@ test "the practice rope takes any 20 letters, and nothing else" {
   tab.type("Your phrase", "a".repeat(23))
   expect text_at(tab, "#advice") == "That’s 3 letters too long for this rope."
   expect tab.count(css(".bead")) == 20
+}
+
+test "the practice rope takes a name with an apostrophe or an accent" {
+  tab = open_practice()
+  for (typed, advice) in [
+    ("O'Brien", "Room for 14 letters."),
+    ("José", "Room for 16 letters."),
+    ("Łukasz", "Only the letters A to Z go on a rope."),
+    ("R2D2", "Only the letters A to Z go on a rope."),
+  ] {
+    tab.type("Your phrase", typed)
+    expect text_at(tab, "#advice") == advice
+  }
+
+  for (typed, letters, grip) in [
+    ("D’Andrade", "DANDRADE", 1),
+    ("ÓNIÖN", "ONION", 1),
+    ("JOSÉ jose", "JOSEJOSE", 6),
+  ] {
+    try_out(tab, typed)
+    expect tab.value("Your phrase") == typed and tab.texts(css(".bead")).join("") == letters
+    expect report_of(tab).starts_with("A grip of {grip}.")
+  }
+}
+
+test "an apostrophe that's typed during a practice pull is only a space" {
+  tab = open_practice()
+  tab.set_frame_rate(4)
+  tab.type("Your phrase", "ÓNIÖN")
+  tab.press("enter")
+  wait(500ms)
+  tab.press("'")
+  wait(6s)
+  expect report_of(tab) == "A grip of 1. The pull leaves 2 loops."
+}
+
+test "a berth takes no accent or apostrophe" with Clock = january(9) {
+  word = each("góld", "gold'")
+  tab = open_today()
+  tab.type("Your phrase", "{word} ")
+  expect text_at(tab, "#advice") == "“{word}” isn’t in the locker."
+  expect tab.is_disabled("Let the ferry pull")
 }

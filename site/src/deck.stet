@@ -21,7 +21,7 @@ var drafts = Map<Job, Text>()
 pub live berth: Berth? = @job.berth()
 pub live rope_length: Size = @berth?.gear.rope_length else practice_length
 pub live typed: Text = @drafts.get(@job) else @job.opening()
-pub live words = phrases.words_in(@typed)
+pub live words = @job.words_in(@typed)
 pub live letters = phrases.letters_that_fit(@words, @rope_length)
 pub live loops = pair_off(@letters)
 
@@ -57,7 +57,7 @@ pub fn take_up(next: Job) {
 
 // A pull goes on if only the spaces, marks or capitals have changed, since it's the same phrase.
 pub fn set_typed(text: Str) {
-  if not pull.is_under_way or phrases.words_in(text) != @words { pull.call_off() }
+  if not pull.is_under_way or @job.words_in(text) != @words { pull.call_off() }
   @drafts[@job] = text
 }
 

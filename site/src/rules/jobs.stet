@@ -3,6 +3,7 @@ import time { Date }
 
 import ./berth { Berth }
 import ./lessons { Lesson }
+import ./phrases
 import ./timetable { Sailing, berth_for }
 
 // The practice rope takes any letters, and has no tide to hold against.
@@ -19,6 +20,13 @@ pub fn Job.berth(self) -> Berth? {
 // What's on the rope before the deckhand has touched it.
 pub fn Job.opening(self) -> Text {
   if self is :lesson(lesson) { lesson.opening } else { "" }
+}
+
+pub fn Job.words_in(self, typed: Str) -> List<Text> {
+  // Whatever the practice rope lets through, a berth gets the words as they were spelled.
+  claim if self != :practice { result == phrases.words_in(typed) }
+
+  phrases.words_in(typed)
 }
 
 // Saved logbooks are keyed by these names, so they mustn't change.

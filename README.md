@@ -41,6 +41,9 @@ Beyond the brief:
 - Spaces take up no rope, and a phrase needn't fill it. The lessons have a few words of their own.
 - The case of A to Z doesn't matter, and the marks `, . ; : ! ? -` count as spaces. So do a phone's
   en dash, em dash and ellipsis, `– — …`. Any other mark is part of a word, so that word can't be tied.
+- On the practice rope alone, the apostrophes `'` and `’` count as spaces too, and these letters and their
+  capitals go on the rope as the plain letter, and pair with it: àáâãäå, ç, èéêë, ìíîï, ñ, òóôõöø, ùúûü
+  and ýÿ. Anything else is refused, such as Ł, ß, a digit, or an accent that's a character of its own.
 - Whenever a word is typed and the ferry can't pull, the advice gives a true reason. If the only trouble
   is that the last word needs more letters to be one from the locker, it's calmly said to be unfinished.
   But letters that already overrun the rope are a mistake.
@@ -147,9 +150,9 @@ They all share two gaps:
 | **Loops.** The first and second of each letter make a loop, as do the third and fourth, and so on. There are no other loops, and no two share a letter. | |
 | **Grip** counts each pair of loops whose ends alternate, once. Loops that are nested or side by side never count. The chart is given that many dots. | Where the dots go is only tested. |
 | **The pull.** Exactly the loops that grip no other run out, once each, from the ferry's end. Losing them costs no grip. | |
-| **Typing.** Text is split into words at spaces and the ten marks above. A to Z are made small, and nothing else is changed. | What counts as a space is Stet's `Char.is_space`. |
+| **Typing.** Text is split into words at spaces and the ten marks above. A to Z are made small, and at a berth nothing else is changed. | What counts as a space is Stet's `Char.is_space`. The practice rope's apostrophes and accents are only tested, though on every character of Unicode. |
 | **Tying.** A berth judges exactly the phrases that may be tied. The letters that it judges are the words end to end, and are the same ones that are given for drawing. | This needs a locker's words to be plain letters, which is checked each time that one is stocked. |
-| **The practice rope** takes any letters from A to Z that fit, and gives a true reason for refusing anything else. | |
+| **The practice rope** takes any letters from A to Z that fit, and gives a true reason for refusing anything else. | This is after its apostrophes and accents have been made plain. |
 | **Advice.** Once a word is typed at a berth, there's a complaint exactly when the phrase may not be tied, and it's a true one. It's "unfinished" exactly when the letters fit, and the only trouble is a last word that's still being typed and is the start of a locker word. | That locker word may be in the phrase already, or too long for the rope that's left. Telling whether a word is still being typed is only tested. |
 | **Picking** a locker word puts it in or takes it out. The other words stay in order, and only as many come off the end as have to. What's left may be tied, or is empty. | This is for a word that fits the rope, and a phrase that's empty or may be tied. Picking after a mistake or a half-typed word is only tested. |
 | **The verdict.** A phrase holds exactly when its grip meets the demand, and earns a star exactly when it equals the bosun's. | |

@@ -26,7 +26,7 @@ pub fn Job.words_in(self, typed: Str) -> List<Text> {
   // Whatever the practice rope lets through, a berth gets the words as they were spelled.
   claim if self != :practice { result == phrases.words_in(typed) }
 
-  phrases.words_in(typed)
+  if self == :practice { phrases.practice_words_in(typed) } else { phrases.words_in(typed) }
 }
 
 // Saved logbooks are keyed by these names, so they mustn't change.

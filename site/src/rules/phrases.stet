@@ -40,6 +40,28 @@ spec fn is_a_gap(char: Char) -> Bool {
   char.is_space() or char is ',' | '.' | ';' | ':' | '!' | '?' | '-' | '–' | '—' | '…'
 }
 
+// The practice rope asks for a name, so it lets off apostrophes and the commonest accents.
+pub fn practice_words_in(typed: Str) -> List<Text> {
+  var plain = ""
+  for char in typed.chars { plain.push_char(plain_form_of(char)) }
+  words_in(plain)
+}
+
+fn plain_form_of(char: Char) -> Char {
+  match char {
+    '\'' | '’' => ' '
+    'à'..='å' | 'À'..='Å' => 'a'
+    'ç' | 'Ç' => 'c'
+    'è'..='ë' | 'È'..='Ë' => 'e'
+    'ì'..='ï' | 'Ì'..='Ï' => 'i'
+    'ñ' | 'Ñ' => 'n'
+    'ò'..='ö' | 'ø' | 'Ò'..='Ö' | 'Ø' => 'o'
+    'ù'..='ü' | 'Ù'..='Ü' => 'u'
+    'ý' | 'ÿ' | 'Ý' | 'Ÿ' => 'y'
+    else => char
+  }
+}
+
 // The letters that lie along the rope. The spaces between words take up none of it.
 pub fn letters_of(words: [Text]) -> Text {
   claim result.bytes == words.flat_map(word => word.bytes)

@@ -116,7 +116,8 @@ The mate works at every sailing and lesson, but not on the practice rope:
   lose a minute of saves there, and that two tabs that save within a few milliseconds can lose one.
 - **Old tabs share the log.** Whatever this page has saved, a tab from before the mate can save its tries
   and hints, and it keeps this page's nudges. A tab of an *interim* release, which has the mate but refuses
-  José on the practice rope, can save too. It doesn't show the nudges that this page has saved.
+  José on the practice rope, can save too, except as below. It stops showing nudges once this page has
+  rewritten the log, though they're all kept.
 - **An interim tab that saves anything can still block a tab of an older release** that was opened before
   it. The blocked tab says "Your changes couldn't be saved on this device.", and the tries, hints and
   nudges that it can't save are lost. Reloading it lifts the block.
@@ -214,6 +215,9 @@ set aside, and the game starts with an empty one.
 | shapes/ | The geometry of the tangle, its motion and the chart |
 | views/ | The harbor, the chart and the controls, each with its style sheet |
 | The files at the top | The page, and its state: the deck, the pull, the log, the mate's reckoning, and so on |
+
+Two rules keep old tabs saving. Everything is saved through saving.stet and never by a slot, and the saved
+log, whose form is in rules/log_text.stet, gets no new fields.
 
 The page uses Stet's look, icons, tabs, dialog, toasts and extra/sortable. It leaves out three parts
 that might seem to fit. The combobox would cover the locker, which already shows every word that can be

@@ -262,3 +262,35 @@ test "a log that can't be read is left alone until it can be set aside" {
   expect tab.has_text(css("body"), not_saved) and tab.is_visible(notice)
   expect tab.stored(:local, "logbook") == text
 }
+
+test "tries, a nudge and a hint are saved as exactly this text" with Clock = january(9) {
+  tab = open_today()
+  try_out(tab, "BACON")
+  tab.click("Ask the mate")
+  tab.click("Ask the bosun")
+  try_out(tab, "GOLD YARD")
+  expect tab.stored(:local, "logbook")
+    == `{"entries":{"2027-01-09 dawn":{"trials":[{"words":["bacon"],"grip":0,"outcome":"adrift"},`
+      + `{"words":["gold","yard"],"grip":0,"outcome":"adrift"}],"hints":1},`
+      + `"2027-01-09 dawn nudged bacon":{"trials":[],"hints":0}}}`
+}
+
+test "a failed save's toast can be dismissed, and is back with the next that fails"
+    with Clock = january(9) {
+  tab = open_today()
+  tab.set_storage_full(true)
+  try_out(tab, "BACON")
+  expect tab.has_text(css(".toast"), not_saved)
+  tab.click("OK")
+  wait(1s)
+  expect tab.count(css(".toast")) == 0 and tab.texts(css(".tries li button")) == ["BACON"]
+  tab.click("Ask the bosun")
+  expect tab.has_text(css(".toast"), not_saved)
+
+  tab.set_storage_full(false)
+  try_out(tab, "GOLD")
+  expect tab.count(css(".toast")) == 0
+  tab.reload()
+  expect tab.texts(css(".tries li button")) == ["GOLD", "BACON"]
+  expect text_at(tab, ".tries .hint") == "The bosun would begin with GOLD."
+}

@@ -1,6 +1,6 @@
 import test_tabs { css, wait }
 
-import ./helpers { open_practice, open_today, report_of, text_at, try_out }
+import ./helpers { january, open_practice, open_today, report_of, text_at, try_out }
 
 with test_tabs
 
@@ -46,6 +46,28 @@ test "loose loops run out one by one, from the ferry's end, and the rest stay" {
   wait(2s)
   expect report_of(tab) == "A grip of 3. The pull leaves 3 loops."
   expect tab.texts(css(".tile.paired")).join("") == "MURMUR" and tab.count(css(".pinch")) == 3
+}
+
+test "a practice pull that leaves no loop says so, and saves nothing" with Clock = january(9) {
+  tab = open_practice()
+  tab.set_frame_rate(4)
+  tab.type("Your phrase", "NOON")
+  tab.click("Let the ferry pull")
+  var said = List<Text>()
+  for _ in 0..50 {
+    if said.last() != report_of(tab) { said.push(report_of(tab)) }
+    wait(100ms)
+  }
+
+  expect said == [
+    "The ferry takes the strain…",
+    "The N loop grips nothing, and runs out.",
+    "The O loop grips nothing, and runs out.",
+    "There isn’t a loop left…",
+    "A grip of 0. No two loops interlock.",
+  ]
+
+  expect tab.stored(:local, "logbook") is none
 }
 
 test "a phrase that may not be tied can't be pulled" {

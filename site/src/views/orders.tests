@@ -48,6 +48,23 @@ test "a newcomer is led through the lessons to today's tide" {
   expect tab.is_visible("Neap tide")
 }
 
+test "once the lessons are done, the page opens at dawn, and Lessons opens the first again"
+    with Clock = january(9) {
+  set_time_limit(120s)
+  tab = open_tab("/")
+  for number, answer in ["ONION", "CHURCH", "PEPPER", "BOAT OATS"] {
+    if number > 0 { tab.click("Next lesson") }
+    try_out(tab, answer)
+  }
+
+  tab.reload()
+  expect tab.is_visible("Saturday, January 9, 2027")
+  expect text_at(tab, ".segmented [aria-pressed=true]") == "Dawn"
+  tab.click("Lessons")
+  expect tab.is_visible("Interlocking loops grip") and tab.texts(css(".bead")).join("") == "ONION"
+  expect tab.count(css(".segmented .perfect")) == 4
+}
+
 test "someone who skips the lessons isn't sent back to them" {
   tab = open_today()
   try_out(tab, "old")

@@ -74,6 +74,20 @@ test "an unfinished last word is pointed out calmly, unless it overruns the rope
   expect tab.is_disabled("Let the ferry pull")
 }
 
+test "the start of a used word is calmly unfinished, and a pick replaces a mistyped word"
+    with Clock = january(9) {
+  tab = open_today()
+  tab.click("Night")
+  tab.type("Your phrase", "TRUE TRU")
+  expect text_at(tab, "#advice") == "“tru” isn’t finished. Room for 12 letters."
+  expect tab.count(css("#advice.danger")) == 0
+  tab.type("Your phrase", "TRUE PARROT TUF")
+  expect text_at(tab, "#advice") == "“tuf” isn’t in the locker."
+  expect tab.count(css("#advice.danger")) == 1
+  tab.click("near")
+  expect tab.value("Your phrase") == "true parrot near "
+}
+
 test "a phone's dashes and ellipsis count as spaces" {
   tab = open_today()
   for typed in ["HOIST—HONEST…", "HOIST – HONEST"] {
@@ -100,6 +114,21 @@ test "the practice rope takes any 20 letters, and nothing else" {
   tab.type("Your phrase", "a".repeat(23))
   expect text_at(tab, "#advice") == "That’s 3 letters too long for this rope."
   expect tab.count(css(".bead")) == 20
+}
+
+test "the practice rope won't pull only marks, too many letters, or one that it doesn't take"
+    with Clock = january(9) {
+  (typed, advice, is_mistake, drawn) = each<(Text, Text, Bool, Text)>(
+    ("' ’ -", "Room for 20 letters.", false, ""),
+    ("É".repeat(21), "That’s 1 letter too long for this rope.", true, "E".repeat(20)),
+    ("Ł" + "A".repeat(21), "Only the letters A to Z go on a rope.", true, "A".repeat(20)),
+  )
+
+  tab = open_practice()
+  tab.type("Your phrase", typed)
+  expect text_at(tab, "#advice") == advice
+  expect tab.count(css("#advice.danger")) == Int(is_mistake)
+  expect tab.texts(css(".bead")).join("") == drawn and tab.is_disabled("Let the ferry pull")
 }
 
 test "the practice rope takes a name with an apostrophe or an accent" {

@@ -1,6 +1,6 @@
 import test_tabs { css, wait }
 
-import ../helpers { january, open_today, text_at, try_out }
+import ../helpers { january, open_today, report_of, text_at, try_out }
 
 with test_tabs
 
@@ -49,6 +49,22 @@ test "an earlier day can be played, and there's a way back to today" {
   expect not tab.is_visible("hoist")
   tab.click("Go to today")
   expect tab.is_visible("Monday, March 1, 2027") and tab.is_visible("hoist")
+}
+
+test "an earlier day's next sailing and copied results are that day's" with Clock = january(9) {
+  tab = open_today()
+  tab.click("Tide table")
+  tab.click("Jan 8, 2027: Spring tide, 0 of 3 moored")
+  try_out(tab, "LANTERN TRUE")
+  expect report_of(tab) == "A perfect hitch! A grip of 5 holds, and matches the bosun."
+  tab.click("On to noon")
+  expect tab.is_visible("Friday, January 8, 2027")
+  expect text_at(tab, ".demand")
+    == "This tide demands a grip of 8 from 15 letters of rope. The bosun’s best is 9."
+  tab.click(css(".segmented button", text: "Dawn"))
+  tab.click("Copy results")
+  expect (tab.copied() else "").lines()[..2]
+    == ["A Hitch in the Word, 2027-01-08", "Dawn: ⭐ grip 5, 1 try"]
 }
 
 test "midnight offers the new day, and doesn't take the rope away" {

@@ -217,7 +217,7 @@ set aside, and the game starts with an empty one.
 | The files at the top | The page, and its state: the deck, the pull, the log, the mate's reckoning, and so on |
 
 Two rules keep old tabs saving. Everything is saved through saving.stet and never by a slot, and the saved
-log, whose form is in rules/log_text.stet, gets no new fields.
+log, whose form is in rules/saved_log.stet, gets no new fields.
 
 The page uses Stet's look, icons, tabs, dialog, toasts and extra/sortable. It leaves out three parts
 that might seem to fit. The combobox would cover the locker, which already shows every word that can be

@@ -1,6 +1,7 @@
 #!/usr/bin/env -S python3 -B
 """Plays in tabs of earlier releases, built from git's history, beside a tab of this one.
 
+An interim release has the mate, and saves nudges as a field (see site/src/rules/saved_log.stet).
 Stet's page tests can only run one release. Run this from the project's top, after any change to what's saved.
 """
 import itertools
@@ -27,7 +28,7 @@ def release_of(commit):
     return f"{folder}/site/dist"
 
 
-BEFORE_THE_MATE, WITH_THE_MATE, CURRENT = release_of("a30346b"), release_of("4594c17"), release(".")
+BEFORE_THE_MATE, INTERIM, CURRENT = release_of("a30346b"), release_of("4594c17"), release(".")
 site = Site(CURRENT)
 
 
@@ -75,17 +76,17 @@ for asks_the_mate in [False, True]:
         win_the_star(old)
         expect_dawn(browser, "2 tries, 1 hint" + ", 1 nudge" * asks_the_mate)
 
-# So is one that's won in a tab with the mate, whatever this release has saved.
+# So is one that's won in an interim tab, whatever this release has saved.
 with Browser() as browser:
-    old, new = open_dawn(browser, WITH_THE_MATE), open_dawn(browser, CURRENT)
+    old, new = open_dawn(browser, INTERIM), open_dawn(browser, CURRENT)
     new.run("() => document.querySelector('[aria-label=Sound]').click()")
     try_bacon(new, asks_the_mate=True)
     win_the_star(old)
     expect_dawn(browser, "2 tries, 1 hint, 1 nudge")
 
-# A log that the mate's release saved opens whole.
+# A log that an interim release saved opens whole.
 with Browser() as browser:
-    tab = open_dawn(browser, WITH_THE_MATE)
+    tab = open_dawn(browser, INTERIM)
     try_bacon(tab, asks_the_mate=True)
     press(tab, "Ask the bosun")
     tab = open_dawn(browser, CURRENT)
@@ -95,14 +96,14 @@ with Browser() as browser:
     assert tab.texts(".tries li button") == ["BACON"] and tab.texts(".tries .hint b") == ["GOLD"]
 
 # The three releases share a log, even if an old one is opened last, as from a browser's cache.
-for order in itertools.permutations([BEFORE_THE_MATE, WITH_THE_MATE, CURRENT]):
+for order in itertools.permutations([BEFORE_THE_MATE, INTERIM, CURRENT]):
     with Browser() as browser:
         tabs = {folder: open_dawn(browser, folder) for folder in order}
         try_bacon(tabs[CURRENT], asks_the_mate=True)
-        tabs[WITH_THE_MATE].pull("GOLD")
-        tabs[WITH_THE_MATE].wait_for(".count")
-        press(tabs[WITH_THE_MATE], "Ask the mate")
-        assert tabs[WITH_THE_MATE].texts(".nudge")
+        tabs[INTERIM].pull("GOLD")
+        tabs[INTERIM].wait_for(".count")
+        press(tabs[INTERIM], "Ask the mate")
+        assert tabs[INTERIM].texts(".nudge")
         tabs[CURRENT].pull("OAR")
         time.sleep(0.6)
         win_the_star(tabs[BEFORE_THE_MATE])
@@ -111,7 +112,7 @@ for order in itertools.permutations([BEFORE_THE_MATE, WITH_THE_MATE, CURRENT]):
 # Opening this release is enough to let a tab from before the mate save again.
 with Browser() as browser:
     old = open_dawn(browser, BEFORE_THE_MATE)
-    try_bacon(open_dawn(browser, WITH_THE_MATE), asks_the_mate=True)
+    try_bacon(open_dawn(browser, INTERIM), asks_the_mate=True)
     press(open_dawn(browser, CURRENT), "Dawn")
     win_the_star(old)
     expect_dawn(browser, "2 tries, 1 hint, 1 nudge")

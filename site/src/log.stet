@@ -1,12 +1,13 @@
 // The player's logbook, which is the same in all of their tabs.
+import json
 import storage
 import time { Date }
 
 import ./rules/berth { Trial }
 import ./rules/jobs { Job }
 import ./rules/lessons { Lesson }
-import ./rules/log_text { has_field_of_nudges, logbook_in, text_of }
 import ./rules/logbook { Entry, Logbook }
+import ./rules/saved_log { SavedLog, is_in_interim_form }
 import ./rules/summary { summary_of }
 import ./saving
 
@@ -14,12 +15,12 @@ const key = "logbook"
 
 type Deed = tried(Trial) | hinted(u8) | nudged(List<Text>)
 
-live saved = storage.slot(key, Logbook(), from_text: logbook_in)
+live saved = storage.slot(key, SavedLog {})
 
 // What has been done at each berth since the last save that worked.
 var unsaved: List<(Text, Deed)> = []
 
-live logbook = with_deeds(@saved.value, @unsaved)
+live logbook = with_deeds(@saved.value.logbook(), @unsaved)
 
 // This lasts until the next save, which first copies the old text to "logbook.unread".
 pub live is_unreadable = @saved.is_unreadable
@@ -56,18 +57,23 @@ fn with_deeds(take book: Logbook, deeds: [(Text, Deed)]) -> Logbook {
   book
 }
 
-// The log is read again first, since this tab may not have heard of another's save.
 fn save() {
+  // Another tab may have saved something that this one hasn't heard of, which mustn't be lost.
   @saved.read_again()
   if @is_unreadable and not saving.set_aside(key) { return }
-  if not saving.save(key, text_of(@logbook)) { return }
+  if not saving.save(key, json.encode(SavedLog.of(@logbook))) { return }
+
+  // That save went round the slot, which has to hold the deeds before they're let go of here.
   @saved.read_again()
   @unsaved.clear()
 }
 
-// This is only done as the page opens. If it answered each save by a tab that writes the field of
-// nudges, that tab would never get to show one.
+// Once an interim tab has saved, a tab from before the mate refuses to save over its field of
+// nudges. Saving the log again turns that field into rows, which lifts the block.
+//
+// It's only done as the page opens. An interim tab shows only the nudges that are in its field, so
+// if this answered each of its saves, it would never get to show one.
 task let_old_tabs_save {
   text = Storage.get(:local, key) else return
-  if has_field_of_nudges(text) and not @is_unreadable { save() }
+  if is_in_interim_form(text) and not @is_unreadable { save() }
 }

@@ -190,7 +190,7 @@ test "whatever the page does to any release's log, an old tab can save, and noth
   expect tab.copied()?.lines().get(1) == "Dawn: ⭐ grip 5, {tries}, {hints}{nudges}"
 }
 
-test "a log that the mate's release saved opens with its try, its hint and its nudge"
+test "a log that an interim release saved opens with its try, its hint and its nudge"
     with Clock = january(9) {
   tab = open_with(log_with_bacon(`"hints":1,"nudged":[["bacon"]]`))
   for _ in 0..2 {

@@ -1,12 +1,9 @@
-// The record of what a player has tried at each berth, which is saved in their browser.
-import json { Json }
-
+// The record of what a player has tried at each berth. saved_log.stet has the form that's saved.
 import ./berth { Outcome, Trial }
 
 // `hints` is how many words of the bosun's phrase the player has asked to see, and `nudged` has
 // each phrase that they've asked the mate about.
 pub data Entry { trials: List<Trial> = [], hints: u8 = 0, nudged: List<List<Text>> = [] }
-Entry is Json
 
 pub type Logbook { pub readonly entries: Map<Text, Entry> = Map() }
   // Whatever is logged later, no try or nudge is lost or changed, and no hint is taken back.
@@ -14,16 +11,13 @@ pub type Logbook { pub readonly entries: Map<Text, Entry> = Map() }
     every name: Text { @entry(name).follows((old self).entry(name)) }
   }
 
-// A saved log is read as this, and log_text.stet has the form that's written.
-pub Logbook is Json
-
 spec fn Entry.follows(self, earlier: Entry) -> Bool {
   earlier.trials.is_prefix_of(@trials)
     and earlier.hints <= @hints
     and earlier.nudged.is_prefix_of(@nudged)
 }
 
-pub fn Logbook.new(take entries: Map<Text, Entry> = Map()) -> Logbook { Logbook { entries } }
+pub fn Logbook.new() -> Logbook { Logbook {} }
 
 pub fn Logbook.entry(self, berth_name: Str) -> Entry { @entries.get(berth_name) else Entry {} }
 
@@ -31,6 +25,14 @@ spec fn Logbook.differs_only_at(self, berth_name: Str, other: Logbook) -> Bool {
   every name: Text {
     name == berth_name or @entries.get(name) == other.entries.get(name)
   }
+}
+
+// Puts a berth's entry back just as it was saved, unless the berth has one already.
+pub fn Logbook.restore(edit self, berth_name: Str, take entry: Entry) {
+  claim @entry(berth_name) == ((old self).entries.get(berth_name) else old entry)
+  claim @differs_only_at(berth_name, old self)
+
+  if not @entries.has(berth_name) { @entries[berth_name] = entry }
 }
 
 pub fn Logbook.record(edit self, berth_name: Str, trial: Trial) {

@@ -3,7 +3,6 @@ import sim
 import test_tabs { BrowserTab, css, wait }
 
 import ../helpers { open_today, report_of, text_at, try_out }
-import ../rules/logbook { Logbook }
 
 with test_tabs
 
@@ -194,8 +193,8 @@ test "a press gives and logs a word just if none was given in the last half seco
     since_given += gap
   }
 
-  book = json.decode<Logbook>(tab.stored(:local, "logbook") else "")
-  expect Int(book.entry("2027-03-01 night").hints) == given
+  saved = json.parse(tab.stored(:local, "logbook") else "")
+  expect saved.at("entries").at("2027-03-01 night").at("hints").int() == given
 }
 
 test "the day's results are copied, with each sailing's best grip, tries and hints" {

@@ -2,7 +2,7 @@ import time { Date }
 
 import ./jobs { Job }
 import ./lessons { Lesson }
-import ./logbook { Entry }
+import ./log_helpers { RowText, TryText, log_of }
 
 const berth_names: List<Text> = [
   Job.lesson(Lesson.nest).log_name(),
@@ -23,22 +23,37 @@ fn do(edit book: Logbook, berth_name: Str, deed: Deed) {
   }
 }
 
+fn text_of(book: Logbook) -> Text { json.encode(SavedLog.of(book)) }
+
+fn logbook_in(text: Str) -> Logbook { json.decode<SavedLog>(text).logbook() }
+
+fn interim_text_of(book: Logbook) -> Text {
+  log_of(book.entries.map((name, entry) => RowText {
+    name,
+    trials: entry.trials.map(it => TryText {
+      words: it.words,
+      grip: it.grip,
+      outcome: it.outcome.name,
+    }),
+    hints: Int(entry.hints),
+    nudged: entry.nudged,
+  }))
+}
+
 test "a log that's saved and read back after every deed is the same as one that never was" (
   deeds: List<(BerthNumber, Deed)>,
 ) {
   var kept = Logbook(), text = text_of(Logbook())
   for (number, deed) in deeds {
-    var book = logbook_in(text) else panic("{text} can't be read")
+    var book = logbook_in(text)
     do(edit book, berth_names[number], deed)
     do(edit kept, berth_names[number], deed)
     text = text_of(book)
   }
 
-  expect logbook_in(text) == kept and not has_field_of_nudges(text)
-
-  // This is how the mate's first releases saved it.
-  expect logbook_in(json.encode(kept)) == kept
-  expect has_field_of_nudges(json.encode(kept)) == not deeds.is_empty()
+  expect logbook_in(text) == kept and not is_in_interim_form(text)
+  expect logbook_in(interim_text_of(kept)) == kept
+  expect is_in_interim_form(interim_text_of(kept)) == not deeds.is_empty()
 }
 
 const log_with_both_forms = `{"entries": {"lesson nest nudged redder": {},`
@@ -46,8 +61,14 @@ const log_with_both_forms = `{"entries": {"lesson nest nudged redder": {},`
   + ` "lesson nest nudged noon peep": {"trials": [], "hints": 0, "nudged": []}}}`
 
 test "the nudges of both forms are read, and one that's in both counts once" {
-  book = logbook_in(log_with_both_forms) else panic("it can't be read")
+  book = logbook_in(log_with_both_forms)
   expect book.entries.keys() == ["lesson nest"]
   expect book.entry("lesson nest")
     == Entry { hints: 1, nudged: [["deed"], ["redder"], ["noon", "peep"]] }
+}
+
+test "a saved log's tries are all read back, even a repeat that wouldn't be logged today" {
+  old_try = TryText { words: ["redder"], grip: 0, outcome: "adrift" }
+  book = logbook_in(log_of([RowText { name: "lesson nest", trials: [old_try, old_try] }]))
+  expect book.entry("lesson nest").trials.size == 2
 }

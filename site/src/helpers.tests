@@ -1,5 +1,5 @@
 import clock { FakeClock }
-import test_tabs { BrowserTab, css, open_tab, wait }
+import test_tabs { BrowserTab, css, open_blank_tab, open_tab, wait }
 import time { Date }
 
 pub fn open_practice() -> BrowserTab {
@@ -15,16 +15,27 @@ pub fn open_today() -> BrowserTab {
   tab
 }
 
+// Opens the page in a browser that has this text, or none, as its saved log.
+pub fn open_with_log(text: Str?) -> BrowserTab {
+  tab = open_blank_tab()
+  tab.store(:local, "logbook", text)
+  tab.visit("/")
+  tab
+}
+
 // The clock at 09:00 UTC on this day of January 2027.
 pub fn january(day: Int) -> FakeClock {
   FakeClock { ms: (Date { year: 2027, month: 1, day }.start_of_day() + 9h).ms() }
 }
 
-// Opens a day of February 2027 from the tide table, whose first box is the 2nd.
-pub fn go_to_february(tab: BrowserTab, day: Int, sailing: Str) {
+// Presses a lesson's or a sailing's button, whose label may have a medal in it too.
+pub fn choose(tab: BrowserTab, label: Str) { tab.click(css(".segmented button", text: label)) }
+
+// Opens a sailing of a day in the tide table, such as "Feb 12".
+pub fn go_to(tab: BrowserTab, day: Str, sailing: Str) {
   tab.click("Tide table")
-  tab.click(css(".day:nth-of-type({day - 1})"))
-  tab.click(css(".segmented button", text: sailing))
+  tab.click(css(box_for(day)))
+  choose(tab, sailing)
 }
 
 // Ties a phrase, and waits for the ferry's pull to play out.
@@ -36,6 +47,46 @@ pub fn try_out(tab: BrowserTab, phrase: Str) {
 }
 
 pub fn report_of(tab: BrowserTab) -> Text { text_at(tab, ".report p") }
+
+// All that the mate has to say in the harbor, once any search is over.
+pub fn mate_says(tab: BrowserTab) -> Text {
+  wait(50ms)
+  text_at(tab, "#harbor .mate [role=status]")
+}
+
+pub fn ask_mate(tab: BrowserTab) -> Text {
+  phrase = tab.value("Your phrase")
+  tab.click("Ask the mate")
+  expect tab.value("Your phrase") == phrase
+  mate_says(tab)
+}
+
+// The berth's tries, latest first, each with its grip.
+pub fn tries_in(tab: BrowserTab) -> List<Text> {
+  grips = tab.texts(css(".tries .grip"))
+  phrases = tab.texts(css(".tries li button"))
+  List.filled_by(grips.size, i => "{phrases[i]}, {grips[i]}")
+}
+
+// The medal beside each lesson or sailing.
+pub fn medals_in(tab: BrowserTab) -> List<Text> {
+  List.filled_by(tab.count(css(".segmented button")), i => {
+    medal = css(".segmented button:nth-of-type({i + 1}) .medal")
+    if tab.count(medal) == 0 { "none" } else { tab.attribute(medal, "aria-label") else "unnamed" }
+  })
+}
+
+// Copies the day's results, and gives one line. The heading is line 0, and dawn is line 1.
+pub fn result_line(tab: BrowserTab, line: Int) -> Text {
+  tab.click("Copy results")
+  (tab.copied() else panic("nothing was copied")).lines()[line]
+}
+
+// The selector of the chart's letter at this place, counting from 0.
+pub fn tile_at(place: Int) -> Text { ".chart g:nth-of-type({place + 1})" }
+
+// The selector of a day in the tide table, such as "Feb 12".
+pub fn box_for(day: Str) -> Text { ".day[aria-label^='{day},']" }
 
 // The text of the one element that this selector matches.
 pub fn text_at(tab: BrowserTab, selector: Str) -> Text {

@@ -1,30 +1,18 @@
 import json { Json }
-import test_tabs { BrowserTab, css, open_blank_tab, open_tab, wait }
+import test_tabs { BrowserTab, css, open_tab, wait }
 
-import ./helpers { go_to_february, january, open_today, report_of, text_at, try_out }
+import ./helpers {
+  box_for, choose, go_to, january, mate_says, medals_in, open_today, open_with_log, report_of,
+  result_line, text_at, tries_in, try_out,
+}
 
 with test_tabs
 
 // Players' browsers hold logs like this one, so the page has to go on reading it, names and all.
 const sample: Str = embed "log_sample.json"
 
-fn open_with_sample() -> BrowserTab {
-  tab = open_tab("/")
-  tab.store(:local, "logbook", sample)
-  tab.reload()
-  tab
-}
-
-// The medal beside each lesson or sailing.
-fn medals_in(tab: BrowserTab) -> List<Text> {
-  List.filled_by(tab.count(css(".segmented button")), i => {
-    medal = css(".segmented button:nth-of-type({i + 1}) .medal")
-    if tab.count(medal) == 0 { "none" } else { tab.attribute(medal, "aria-label") else "unnamed" }
-  })
-}
-
 test "a log that was saved earlier gives its medals, hints and tries" {
-  tab = open_with_sample()
+  tab = open_with_log(sample)
   expect text_at(tab, ".segmented [aria-pressed=true]") == "Night"
   expect medals_in(tab) == ["perfect", "perfect", "moored"]
   expect text_at(tab, ".tries .hint") == "The bosun would begin with ALOFT WADE."
@@ -32,7 +20,7 @@ test "a log that was saved earlier gives its medals, hints and tries" {
   expect tab.texts(css(".tries .actions button")) == ["Ask for another word", "Copy results"]
 
   // There's nothing left to ask the bosun once he's been matched.
-  tab.click(css(".segmented button", text: "Dawn"))
+  choose(tab, "Dawn")
   expect tab.texts(css(".tries .actions button")) == ["Copy results", "On to noon"]
   tab.click("On to noon")
   expect tab.texts(css(".tries .actions button")) == ["Copy results", "On to night"]
@@ -43,7 +31,7 @@ test "a log that was saved earlier gives its medals, hints and tries" {
 }
 
 test "the copied results have each sailing's best try, wherever it comes in the log" {
-  tab = open_with_sample()
+  tab = open_with_log(sample)
   tab.click("Copy results")
   expect tab.copied() == """
     A Hitch in the Word, 2027-03-01
@@ -54,9 +42,9 @@ test "the copied results have each sailing's best try, wherever it comes in the 
 }
 
 test "the tide table has each day's own medals, and opens a day at its first sailing to moor" {
-  tab = open_with_sample()
+  tab = open_with_log(sample)
   tab.click("Tide table")
-  expect tab.count(css(".day .medal")) == 4 and tab.count(css(".day:nth-of-type(5) .perfect")) == 1
+  expect tab.count(css(".day .medal")) == 4 and tab.count(css("{box_for("Feb 6")} .perfect")) == 1
   expect tab.count(css(".day[aria-current] .medal")) == 3
   expect tab.count(css(".day[aria-current] .perfect")) == 2
   tab.click("Feb 6, 2027: Spring tide, 1 of 3 moored")
@@ -81,25 +69,17 @@ const log_from_before_the_gale = `{"entries": {"2027-02-12 night": {"trials": [`
 test "an anchor that was won without the gale stands, and its phrase still counts once" {
   tab = open_today()
   tab.store(:local, "logbook", log_from_before_the_gale)
-  go_to_february(tab, 12, "Night")
+  go_to(tab, "Feb 12", "Night")
   try_out(tab, "cruise hand pier sound")
   expect report_of(tab) == "Adrift! A grip of 15 is 1 short of the tide."
   expect medals_in(tab) == ["none", "none", "moored"] and tab.count(css(".tries li")) == 1
-  tab.click("Copy results")
-  expect tab.copied()?.lines().get(3) == "Night: ⚓ grip 15, 1 try"
+  expect result_line(tab, 3) == "Night: ⚓ grip 15, 1 try"
 }
 
 const notice = "Your saved log couldn’t be read, so you’re starting afresh."
 
-fn open_with(text: Str?) -> BrowserTab {
-  tab = open_blank_tab()
-  tab.store(:local, "logbook", text)
-  tab.visit("/")
-  tab
-}
-
 test "a player is told that their log couldn't be read, and its text is kept" {
-  tab = open_with("garbage")
+  tab = open_with_log("garbage")
   expect tab.is_visible(notice) and tab.is_visible("Interlocking loops grip")
   try_out(tab, "onion")
   tab.reload()
@@ -120,7 +100,7 @@ test "the notice shows each time that the page opens on a log that it can't read
     (sample.replace(`"hints": 3`, `"hints": 300`), false),
   )
 
-  tab = open_with(text)
+  tab = open_with_log(text)
   for _ in 0..2 {
     expect tab.is_visible(notice) == not is_readable
     expect tab.stored(:local, "logbook") == text
@@ -169,7 +149,7 @@ test "whatever the page does to any release's log, an old tab can save, and noth
   )
 
   act = each(Act.all)
-  tab = open_with(log_with_bacon(fields))
+  tab = open_with_log(log_with_bacon(fields))
   tab.click("Tie BACON again")
   wait(50ms)
   match act {
@@ -182,22 +162,19 @@ test "whatever the page does to any release's log, an old tab can save, and noth
 
   win_dawn_in_an_old_tab(tab)
   tab.reload()
-  tab.click(css(".segmented button", text: "Dawn"))
-  tab.click("Copy results")
+  choose(tab, "Dawn")
   tries = if act == :new_try { "3 tries" } else { "2 tries" }
   hints = if act == :hint { "2 hints" } else { "1 hint" }
   nudges = if was_nudged or act == :nudge { ", 1 nudge" } else { "" }
-  expect tab.copied()?.lines().get(1) == "Dawn: ⭐ grip 5, {tries}, {hints}{nudges}"
+  expect result_line(tab, 1) == "Dawn: ⭐ grip 5, {tries}, {hints}{nudges}"
 }
 
 test "a log that an interim release saved opens with its try, its hint and its nudge"
     with Clock = january(9) {
-  tab = open_with(log_with_bacon(`"hints":1,"nudged":[["bacon"]]`))
+  tab = open_with_log(log_with_bacon(`"hints":1,"nudged":[["bacon"]]`))
   for _ in 0..2 {
     tab.click("Tie BACON again")
-    wait(50ms)
-    expect text_at(tab, ".mate p")
-      == "3 changes from holding. The mate would swap BACON for another word."
+    expect mate_says(tab) == "3 changes from holding. The mate would swap BACON for another word."
     expect tab.count(css(".tries li")) == 1
     expect text_at(tab, ".tries .hint") == "The bosun would begin with GOLD."
     tab.reload()
@@ -208,7 +185,7 @@ const not_saved = "Your changes couldn't be saved on this device."
 
 test "a save that fails is told of, and goes in with the next that doesn't"
     with Clock = january(9) {
-  tab = open_with(log_with_bacon(`"hints":0`))
+  tab = open_with_log(log_with_bacon(`"hints":0`))
   tab.set_storage_full(true)
   tab.click("Sound")
   try_out(tab, "gold")
@@ -224,9 +201,8 @@ test "a save that fails is told of, and goes in with the next that doesn't"
   try_out(tab, "gold yard oar")
   expect not tab.has_text(css("body"), not_saved)
   tab.reload()
-  tab.click(css(".segmented button", text: "Dawn"))
-  tab.click("Copy results")
-  expect tab.copied()?.lines().get(1) == "Dawn: ⭐ grip 5, 3 tries, 1 nudge"
+  choose(tab, "Dawn")
+  expect result_line(tab, 1) == "Dawn: ⭐ grip 5, 3 tries, 1 nudge"
 }
 
 test "each different log that can't be read is kept" {
@@ -243,20 +219,20 @@ test "each different log that can't be read is kept" {
 
 test "what couldn't be saved is added to what another tab has saved meanwhile"
     with Clock = january(9) {
-  tab = open_with(log_with_bacon(`"hints":0`))
+  tab = open_with_log(log_with_bacon(`"hints":0`))
   tab.set_storage_full(true)
   try_out(tab, "gold")
   tab.set_storage_full(false)
   win_dawn_in_an_old_tab(tab)
   try_out(tab, "oar")
   tab.reload()
-  tab.click(css(".segmented button", text: "Dawn"))
-  expect tab.texts(css(".tries li button")) == ["OAR", "GOLD", "GOLD YARD OAR", "BACON"]
+  choose(tab, "Dawn")
+  expect tries_in(tab) == ["OAR, grip 0", "GOLD, grip 0", "GOLD YARD OAR, grip 5", "BACON, grip 0"]
 }
 
 test "a log that can't be read is left alone until it can be set aside" {
   text = `{"entries": {"lesson nest": {"nudged": 7}}}`
-  tab = open_with(text)
+  tab = open_with_log(text)
   tab.set_storage_full(true)
   tab.click("Ask the bosun")
   expect tab.has_text(css("body"), not_saved) and tab.is_visible(notice)
@@ -283,7 +259,7 @@ test "a failed save's toast can be dismissed, and is back with the next that fai
   expect tab.has_text(css(".toast"), not_saved)
   tab.click("OK")
   wait(1s)
-  expect tab.count(css(".toast")) == 0 and tab.texts(css(".tries li button")) == ["BACON"]
+  expect tab.count(css(".toast")) == 0 and tries_in(tab) == ["BACON, grip 0"]
   tab.click("Ask the bosun")
   expect tab.has_text(css(".toast"), not_saved)
 
@@ -291,6 +267,6 @@ test "a failed save's toast can be dismissed, and is back with the next that fai
   try_out(tab, "GOLD")
   expect tab.count(css(".toast")) == 0
   tab.reload()
-  expect tab.texts(css(".tries li button")) == ["GOLD", "BACON"]
+  expect tries_in(tab) == ["GOLD, grip 0", "BACON, grip 0"]
   expect text_at(tab, ".tries .hint") == "The bosun would begin with GOLD."
 }

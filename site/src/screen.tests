@@ -1,6 +1,6 @@
 import test_tabs { BoundingBox, BrowserTab, css, open_blank_tab, wait }
 
-import ./helpers { go_to_february, report_of, text_at, try_out }
+import ./helpers { go_to, report_of, text_at, try_out }
 
 with test_tabs
 
@@ -105,12 +105,13 @@ test "the locker is in the form unless the screen is narrow, and keeps its picks
 // The night of February 24 has so many pips that its gauge takes two lines.
 test "on a phone, the verdict, the mate, the tangle and the locker are all in sight after a pull" {
   set_time_limit(120s)
-  (day, phrase) =
-    each((28, "aloft wade last snail"), (28, "trawler aloft wade"), (23, "oats flood"))
+  (day, phrase) = each(
+    ("Mar 1", "aloft wade last snail"),
+    ("Mar 1", "trawler aloft wade"),
+    ("Feb 24", "oats flood"),
+  )
   tab = open_phone()
-  tab.click("Tide table")
-  tab.click(css(".day:nth-of-type({day})"))
-  tab.click("Night")
+  go_to(tab, day, "Night")
   tab.type("Your phrase", phrase)
   scroll_to_harbor(tab)
   harbor = tab.bounding_box(css("#harbor"))
@@ -134,7 +135,7 @@ test "on a phone, the verdict, the mate, the tangle and the locker are all in si
 test "on a phone, a gale's sky is in sight with the rest, and hides no letter" {
   set_time_limit(120s)
   tab = open_phone()
-  go_to_february(tab, 12, "Night")
+  go_to(tab, "Feb 12", "Night")
   try_out(tab, "liner scale pier sea")
   expect report_of(tab).starts_with("Made fast!")
   expect text_at(tab, ".count") == "3 changes from the bosun’s best."

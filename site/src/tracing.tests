@@ -1,29 +1,27 @@
 import test_tabs { BrowserTab, becomes_true, css, open_blank_tab, wait }
 
-import ./helpers { attributes_at, january, open_practice, open_today, report_of }
+import ./helpers { attributes_at, january, open_practice, open_today, report_of, tile_at }
 
 with test_tabs
-
-fn tile(place: Int) -> Text { css(".chart g:nth-of-type({place + 1})") }
 
 test "pointing at either end of a loop says what it grips" {
   tab = open_practice()
   tab.type("Your phrase", "honest sheet oo")
 
   // The loops are S (4, 6), H (0, 7), E (3, 8), T (5, 10) and O (1, 11).
-  tab.hover(tile(10))
+  tab.hover(css(tile_at(10)))
   expect report_of(tab) == "The T loop grips S, H and E."
   expect tab.count(css(".trace")) == 1 and tab.count(css(".pinch.aside")) == 1
-  tab.hover(tile(4))
+  tab.hover(css(tile_at(4)))
   expect report_of(tab) == "The S loop grips T." and tab.count(css(".bracket.aside")) == 3
-  tab.hover(tile(2))
+  tab.hover(css(tile_at(2)))
   expect report_of(tab) == "5 loops on the rope." and tab.count(css(".trace")) == 0
 }
 
 test "a traced loop may be loose, and may be typed away" {
   tab = open_practice()
   tab.type("Your phrase", "noon")
-  tab.hover(tile(0))
+  tab.hover(css(tile_at(0)))
   expect report_of(tab) == "The N loop grips nothing, so it will run out."
   tab.press("backspace")
   expect report_of(tab) == "1 loop on the rope."
@@ -68,7 +66,7 @@ test "the Tab key finds out just what the pointer does, before a pull and after 
 
   expect tab.count(css(".trace")) == 0
   for place in 0..letters.size {
-    tab.hover(tile(place))
+    tab.hover(css(tile_at(place)))
     by_pointer.add(trace_shown(tab))
   }
 
@@ -84,7 +82,7 @@ test "Tab stops once at each loop, and a tap traces one until the focus moves on
   expect tab.is_focused("N at 2")
   tab.press("tab")
   expect tab.count(css(".chart :focus")) == 0
-  tab.tap(tile(4))
+  tab.tap(css(tile_at(4)))
   expect report_of(tab) == "The N loop grips O."
   tab.tap("Your phrase")
   expect report_of(tab) == "2 loops on the rope."

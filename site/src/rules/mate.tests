@@ -1,10 +1,9 @@
-import time { Date }
-
+import ./date_helpers { date }
 import ./lessons { Lesson }
 import ./phrases { words_in }
 import ./timetable { Sailing, berth_for }
 
-const march_1 = Date.parse("2027-03-01") else panic("not a date")
+const march_1 = date("2027-03-01")
 
 test "the mate's count and nudge are those of the ticket's cases" {
   (sailing, phrase, goal, count, nudge) = each<(Sailing, Text, Goal, Int, Nudge)>(
@@ -99,13 +98,13 @@ test "every phrase of each lesson gets the advice that a plain model gives" {
 }
 
 test "so does every phrase at a week of dawns" {
-  day = march_1.plus_days(each(0..7)) else panic("not a date")
+  day = date("2027-03-0{each(1..8)}")
   expect_advice_as_modeled(berth_for(day, :dawn), each(Goal.holding, :bosuns_best))
 }
 
 // The gale leaves the first of these short of the bosun's best, and the second has no room for it.
 test "so does every phrase at dawn in a gale" {
-  day = Date.parse(each("2027-02-26", "2027-01-22")) else panic("not a date")
+  day = date(each("2027-02-26", "2027-01-22"))
   expect_advice_as_modeled(berth_for(day, :dawn), each(Goal.holding, :bosuns_best))
 }
 

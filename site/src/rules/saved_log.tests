@@ -1,13 +1,12 @@
-import time { Date }
-
+import ./date_helpers { date }
 import ./jobs { Job }
 import ./lessons { Lesson }
 import ./log_helpers { RowText, TryText, log_of }
 
 const berth_names: List<Text> = [
   Job.lesson(Lesson.nest).log_name(),
-  Job.sailing(Date { year: 2027, month: 1, day: 9 }, :dawn).log_name(),
-  Job.sailing(Date { year: 2027, month: 1, day: 9 }, :noon).log_name(),
+  Job.sailing(date("2027-01-09"), :dawn).log_name(),
+  Job.sailing(date("2027-01-09"), :noon).log_name(),
 ]
 
 // One word is spelled like the sign of a nudge, and one is the other two run together.

@@ -1,6 +1,8 @@
 import codec
 import sha256 { sha256 }
 
+import ./date_helpers { date }
+
 // The claims and the tests below go by this table, so its figures are written out once here.
 expect Sailing.all.map(sailing => Int(sailing.rope_length)) == [11, 15, 19]
 expect Sailing.all.map(sailing => Int(sailing.locker_size)) == [8, 10, 12]
@@ -33,17 +35,17 @@ test "every sailing of a whole month can be won with built-in words" {
 
 test "so can those of days that are far away" {
   text = each("1969-12-31", "2400-02-29", "9999-12-31")
-  expect_fair_day(Date.parse(text) else panic("not a date"))
+  expect_fair_day(date(text))
 }
 
 // If this fails, the word list or the drawing of lockers has changed, and so has every past day.
 test "a day's locker is always the same" {
-  berth = berth_for(Date.from_day_number(20_827), :dawn)
+  berth = berth_for(date("2027-01-09"), :dawn)
   expect berth.gear.locker == ["bacon", "gold", "mate", "oar", "quiet", "rough", "travel", "yard"]
 
   // In GOLD YARD OAR, O grips A and R, D grips A and R, and A grips R. The tide is a spring.
   expect berth.known == ["gold", "yard", "oar"] and berth.best_grip == 5 and berth.demand == 4
-  expect berth_for(Date.from_day_number(20_828), :dawn).gear != berth.gear
+  expect berth_for(date("2027-01-10"), :dawn).gear != berth.gear
 }
 
 // One word that's swapped for another changes only the days that draw it, which the test above
@@ -62,7 +64,7 @@ test "each sailing of a day has its own locker, and that day's tide" {
     (:night, "deck bold treacle roar", 16, 14),
   )
 
-  berth = berth_for(Date.from_day_number(20_855), sailing)
+  berth = berth_for(date("2027-02-06"), sailing)
   expect berth.known.join(" ") == known and berth.best_grip == best_grip and berth.demand == demand
 }
 
@@ -79,6 +81,6 @@ test "a gale comes on top of the moon's share, and stops at the bosun's best" {
     ("2027-01-22", :night, 15, 15, 2),
   )
 
-  berth = berth_for(Date.parse(text) else panic("not a date"), sailing)
+  berth = berth_for(date(text), sailing)
   expect berth.demand == demand and berth.best_grip == best_grip and berth.gale_adds == added
 }

@@ -1,6 +1,6 @@
 import test_tabs { BrowserTab, css }
 
-import ../helpers { attributes_at, numbers_in, open_practice }
+import ../helpers { attributes_at, numbers_in, open_practice, tile_at }
 import ../shapes/points { Point, point }
 
 with test_tabs
@@ -48,8 +48,6 @@ fn read_bracket(path: Text) -> Bracket {
     numbers_in(path) else panic("{path} isn't a bracket")
   Bracket { left, right: before_corner + run, top: below_corner + rise }
 }
-
-fn tile_at(place: Int) -> Text { ".chart g:nth-of-type({place + 1})" }
 
 fn number_at(tab: BrowserTab, selector: Str, name: Str) -> F64 {
   tab.attribute(css(selector), name)?.to_float() else panic("{selector} has no number for {name}")

@@ -1,6 +1,6 @@
 import test_tabs { BoundingBox, css, wait }
 
-import ../helpers { go_to_february, january, open_practice, open_today }
+import ../helpers { go_to, january, open_practice, open_today, tile_at }
 
 with test_tabs
 
@@ -35,7 +35,7 @@ test "a loop's pinch joins its two letters, and its trace runs from one to the o
   })
 
   expect tab.attribute(css(".pinch"), "d") == "M{ends[0]}L{ends[1]}"
-  tab.hover(css(".chart g:first-of-type"))
+  tab.hover(css(tile_at(0)))
   trace_line = tab.attribute(css(".trace"), "d") else ""
   expect trace_line.starts_with("M{ends[0]}C") and trace_line.ends_with(" {ends[1]}")
 }
@@ -57,9 +57,7 @@ test "each sailing has its own sky, and an earlier night has its own moon" {
   }
 
   // It was near its first quarter on February 13, so a little under half is lit, on the right.
-  tab.click("Tide table")
-  tab.click(css(".day:nth-of-type(12)"))
-  tab.click("Night")
+  go_to(tab, "Feb 13", "Night")
   expect tab.is_visible("Saturday, February 13, 2027")
   expect tab.attribute(css(".night .moon path"), "d")
     == "M0 -26A26 26 0 0 1 0 26A3.26 26 0 0 0 0 -26Z"
@@ -69,7 +67,7 @@ test "the sky is stormy at each sailing of a gale, and not on the days beside it
   tab = open_today()
   for day in [25, 26, 27] {
     for sailing in ["Dawn", "Noon", "Night"] {
-      go_to_february(tab, day, sailing)
+      go_to(tab, "Feb {day}", sailing)
       expect tab.count(css("#harbor.gale")) == Int(day == 26)
       expect tab.count(css("#harbor .storm")) == Int(day == 26)
     }

@@ -1,29 +1,13 @@
 import test_tabs { BrowserTab, css, open_tab, wait }
 
-import ../helpers { open_practice, open_today, report_of, text_at, try_out }
+import ../helpers {
+  ask_mate, choose, mate_says, open_practice, open_today, report_of, result_line, text_at, try_out,
+}
 
 with test_tabs
 
-// All that the mate has to say in the harbor, once any search is over.
-fn mate_says(tab: BrowserTab) -> Text {
-  wait(50ms)
-  text_at(tab, "#harbor .mate [role=status]")
-}
-
-fn ask_mate(tab: BrowserTab) -> Text {
-  phrase = tab.value("Your phrase")
-  tab.click("Ask the mate")
-  expect tab.value("Your phrase") == phrase
-  mate_says(tab)
-}
-
 fn is_mate_silent(tab: BrowserTab) -> Bool {
   mate_says(tab) == "" and not tab.is_visible("Ask the mate")
-}
-
-fn result_line(tab: BrowserTab, line: Int) -> Text {
-  tab.click("Copy results")
-  (tab.copied() else "").lines()[line]
 }
 
 fn open_night() -> BrowserTab {
@@ -195,7 +179,7 @@ test "a log from before there was a mate opens whole, and its tries get counts" 
   tab = open_tab("/")
   tab.store(:local, "logbook", log_from_before_the_mate)
   tab.reload()
-  tab.click(css(".segmented button", text: "Night"))
+  choose(tab, "Night")
   expect tab.count(css(".alert")) == 0
   expect result_line(tab, 3) == "Night: ⚓ grip 14, 1 try, 2 hints"
   tab.click("Tie WADE LAST ROWER ALOFT again")

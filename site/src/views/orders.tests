@@ -1,6 +1,8 @@
 import test_tabs { BrowserTab, css, open_blank_tab, open_tab }
 
-import ../helpers { go_to_february, january, open_today, report_of, text_at, try_out }
+import ../helpers {
+  ask_mate, go_to, january, mate_says, medals_in, open_today, report_of, text_at, try_out,
+}
 
 with test_tabs
 
@@ -76,16 +78,12 @@ test "someone who skips the lessons isn't sent back to them" {
 
 fn expect_pull(tab: BrowserTab, phrase: Str, verdict: Str, count: Str) {
   try_out(tab, phrase)
-  expect report_of(tab) == verdict and text_at(tab, ".mate [role=status]") == count
-}
-
-fn chosen_medal(tab: BrowserTab) -> Text? {
-  tab.attribute(css(".segmented [aria-pressed=true] .medal"), "aria-label")
+  expect report_of(tab) == verdict and mate_says(tab) == count
 }
 
 test "a gale at dawn is in the heading, the orders, the verdict and the results" {
   tab = open_today()
-  go_to_february(tab, 26, "Dawn")
+  go_to(tab, "Feb 26", "Dawn")
   expect text_at(tab, "#orders h2") == "Neap tide and a gale"
   expect text_at(tab, ".demand")
     == "This tide demands a grip of 5 from 11 letters of rope. The bosun’s best is 6."
@@ -110,7 +108,7 @@ test "a gale at dawn is in the heading, the orders, the verdict and the results"
 
 test "a gale at noon is in the harbor's gauge, and the mate's count and nudge" {
   tab = open_today()
-  go_to_february(tab, 12, "Noon")
+  go_to(tab, "Feb 12", "Noon")
   expect text_at(tab, ".gauge small") == "Grip ? · Tide 7 · Bosun 8"
   expect tab.count(css(".pips :not(.extra)")) == 7
   expect text_at(tab, ".demand").ends_with(" The gale adds 2.")
@@ -120,18 +118,17 @@ test "a gale at noon is in the harbor's gauge, and the mate's count and nudge" {
     "Adrift! A grip of 6 is 1 short of the tide.",
     "3 changes from holding.",
   )
-  tab.click("Ask the mate")
-  expect text_at(tab, ".nudge") == "The mate would move STEAM."
+  expect ask_mate(tab) == "3 changes from holding. The mate would move STEAM."
   try_out(tab, "curlew iron line")
   expect report_of(tab) == "Made fast! A grip of 7 holds. The bosun can get 8."
   try_out(tab, "steam ticket mast")
   expect report_of(tab) == "A perfect hitch! A grip of 8 holds, and matches the bosun."
-  expect chosen_medal(tab) == "perfect"
+  expect medals_in(tab) == ["none", "perfect", "none"]
 }
 
 test "an anchor that's won in a gale at night outlasts a reload" {
   tab = open_today()
-  go_to_february(tab, 12, "Night")
+  go_to(tab, "Feb 12", "Night")
   expect text_at(tab, ".demand")
     == "This tide demands a grip of 16 from 19 letters of rope. The bosun’s best is 20."
       + " The gale adds 3."
@@ -148,15 +145,15 @@ test "an anchor that's won in a gale at night outlasts a reload" {
     "3 changes from the bosun’s best.",
   )
   tab.reload()
-  go_to_february(tab, 12, "Night")
-  expect chosen_medal(tab) == "moored"
+  go_to(tab, "Feb 12", "Night")
+  expect medals_in(tab) == ["none", "none", "moored"]
 }
 
 test "the days on either side of a gale have none" {
   (day, heading, demands) = each((25, "Middling tide", [4, 6, 11]), (27, "Neap tide", [4, 9, 12]))
   tab = open_today()
   for i, sailing in ["Dawn", "Noon", "Night"] {
-    go_to_february(tab, day, sailing)
+    go_to(tab, "Feb {day}", sailing)
     expect text_at(tab, "#orders h2") == heading and not tab.has_text(css("#orders"), "gale")
     expect text_at(tab, ".demand").starts_with("This tide demands a grip of {demands[i]} from")
   }

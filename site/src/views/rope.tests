@@ -1,6 +1,8 @@
 import test_tabs { BrowserTab, css, open_tab, role, wait }
 
-import ../helpers { attributes_at, numbers_in, open_practice, open_today, report_of, try_out }
+import ../helpers {
+  attributes_at, numbers_in, open_practice, open_today, report_of, tile_at, try_out,
+}
 import ../shapes/points { point }
 
 with test_tabs
@@ -111,7 +113,7 @@ test "nothing but the waves is painted over the letters, at any stage of a pull"
   tab.set_frame_rate(2)
   tab.click(each("Dawn", "Practice"))
   tab.type("Your phrase", each("green", "hoist sheet", "hoist honest"))
-  tab.hover(css(".chart g:nth-of-type(4)"))
+  tab.hover(css(tile_at(3)))
   expect tab.count(css(".trace")) == 1
   on_top = css(".bead ~ :not(.bead), .rope ~ :not(.waves)")
   expect tab.count(on_top) == 0

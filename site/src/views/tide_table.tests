@@ -1,6 +1,8 @@
 import test_tabs { css, wait }
 
-import ../helpers { january, open_today, report_of, text_at, try_out }
+import ../helpers {
+  box_for, choose, go_to, january, open_today, report_of, result_line, text_at, try_out,
+}
 
 with test_tabs
 
@@ -10,8 +12,7 @@ test "the table has four weeks up to today, with what was moored" {
   tab.click("Noon")
   try_out(tab, "rise")
   tab.click("Tide table")
-  days = tab.texts(css(".day b"))
-  expect days.size == 28 and days[0] == "2" and days[26] == "28" and days[27] == "1"
+  expect tab.texts(css(".day b")) == List.filled_by(27, i => "{i + 2}") + ["1"]
   expect tab.texts(css(".days small")).join(" ") == "Tue Wed Thu Fri Sat Sun Mon"
   expect tab.is_focused("Mar 1, 2027: Neap tide, 1 of 3 moored")
   expect tab.count(css(".day .medal")) == 1
@@ -27,11 +28,13 @@ test "each day has its own moon, and water as high as its own tide" {
   tab = open_today()
   tab.click("Tide table")
 
-  // These are February 6, 13 and 20, and March 1, whose tides are 83%, 57%, 81% and 57%.
-  for (box, phase, height) in [(5, 99, 81), (12, 23, 29), (19, 47, 77), (28, 77, 29)] {
-    day = ".day:nth-of-type({box})"
-    expect tab.attribute(css("{day} > svg path"), "d") == lit_side(phase, 8.0)
-    expect tab.attribute(css("{day} .water"), "style") == "height: {height}%;"
+  // These days' tides are 83%, 57%, 81% and 57%.
+  for (day, phase, height) in [
+    ("Feb 6", 99, 81), ("Feb 13", 23, 29), ("Feb 20", 47, 77), ("Mar 1", 77, 29),
+  ] {
+    box = box_for(day)
+    expect tab.attribute(css("{box} > svg path"), "d") == lit_side(phase, 8.0)
+    expect tab.attribute(css("{box} .water"), "style") == "height: {height}%;"
   }
 
   // The two medals differ in shape, and not just in color.
@@ -53,18 +56,16 @@ test "an earlier day can be played, and there's a way back to today" {
 
 test "an earlier day's next sailing and copied results are that day's" with Clock = january(9) {
   tab = open_today()
-  tab.click("Tide table")
-  tab.click("Jan 8, 2027: Spring tide, 0 of 3 moored")
+  go_to(tab, "Jan 8", "Dawn")
   try_out(tab, "LANTERN TRUE")
   expect report_of(tab) == "A perfect hitch! A grip of 5 holds, and matches the bosun."
   tab.click("On to noon")
   expect tab.is_visible("Friday, January 8, 2027")
   expect text_at(tab, ".demand")
     == "This tide demands a grip of 8 from 15 letters of rope. The bosun’s best is 9."
-  tab.click(css(".segmented button", text: "Dawn"))
-  tab.click("Copy results")
-  expect (tab.copied() else "").lines()[..2]
-    == ["A Hitch in the Word, 2027-01-08", "Dawn: ⭐ grip 5, 1 try"]
+  choose(tab, "Dawn")
+  expect result_line(tab, 0) == "A Hitch in the Word, 2027-01-08"
+  expect result_line(tab, 1) == "Dawn: ⭐ grip 5, 1 try"
 }
 
 test "midnight offers the new day, and doesn't take the rope away" {
@@ -84,9 +85,9 @@ test "the four Fridays have a gale's mark, which the key explains, and the moon'
   expect text_at(tab, "footer > span:has(.gale-mark svg)") == "A gale blows"
 
   // The moon's share on February 26 is 64%.
-  expect tab.name_of(css(".day:nth-of-type(25)"))
-    == "Feb 26, 2027: Neap tide and a gale, 0 of 3 moored"
-  expect tab.attribute(css(".day:nth-of-type(25) .water"), "style") == "height: 43%;"
+  box = box_for("Feb 26")
+  expect tab.name_of(css(box)) == "Feb 26, 2027: Neap tide and a gale, 0 of 3 moored"
+  expect tab.attribute(css("{box} .water"), "style") == "height: 43%;"
 }
 
 test "no Friday before January 15 is marked" with Clock = january(15) {

@@ -2,15 +2,11 @@ import json
 import sim
 import test_tabs { BrowserTab, css, wait }
 
-import ../helpers { open_today, report_of, text_at, try_out }
+import ../helpers {
+  choose, medals_in, open_today, report_of, result_line, text_at, tries_in, try_out,
+}
 
 with test_tabs
-
-fn tries_in(tab: BrowserTab) -> List<Text> {
-  grips = tab.texts(css(".tries .grip"))
-  phrases = tab.texts(css(".tries li button"))
-  List.filled_by(grips.size, i => "{phrases[i]}, {grips[i]}")
-}
 
 test "each different phrase is logged once, and can be tied again" {
   tab = open_today()
@@ -19,7 +15,7 @@ test "each different phrase is logged once, and can be tied again" {
   try_out(tab, "honest sheet")
   try_out(tab, "Bait, bitter!")
   expect tries_in(tab) == ["HONEST SHEET, grip 4", "BAIT BITTER, grip 3"]
-  expect tab.attribute(css(".segmented .medal"), "aria-label") == "moored"
+  expect medals_in(tab) == ["moored", "none", "none"]
   tab.click("Tie HONEST SHEET again")
   expect tab.texts(css(".bead")).join("") == "HONESTSHEET"
   tab.click("On to noon")
@@ -62,7 +58,7 @@ fn fidget(tab: BrowserTab, how: Fidget) {
     :backspace => tab.press_in("Your phrase", "backspace")
     :pick => tab.click("sheet")
     :tie_again => tab.click("Tie HOIST SHEET again")
-    :sailing => tab.click(css(".segmented button", text: "Dawn"))
+    :sailing => choose(tab, "Dawn")
     :section => tab.click("Today’s tide")
     :enter => tab.press_in("Your phrase", "enter")
   }
@@ -95,7 +91,7 @@ test "after a reload, the page opens at the first sailing that's still to moor" 
   try_out(tab, "hoist honest")
   tab.reload()
   expect text_at(tab, ".segmented [aria-pressed=true]") == "Noon"
-  expect tab.attribute(css(".segmented .medal"), "aria-label") == "perfect"
+  expect medals_in(tab) == ["perfect", "none", "none"]
 }
 
 test "two tabs that pull at once both get into the log" {
@@ -138,8 +134,7 @@ test "a double click on Ask the bosun takes one hint" {
   tab.reload()
   expect text_at(tab, ".tries .hint") == "The bosun would begin with HOIST."
   try_out(tab, "hoist honest")
-  tab.click("Copy results")
-  expect tab.copied()?.lines().get(1) == "Dawn: ⭐ grip 6, 1 try, 1 hint"
+  expect result_line(tab, 1) == "Dawn: ⭐ grip 6, 1 try, 1 hint"
 }
 
 test "a hasty second press gives nothing, and a later one gives the next word" {
@@ -233,7 +228,7 @@ test "a night's tries are each judged and logged, and a later, worse one doesn't
 
   // The tries outlast a reload, and the phrase that's being typed doesn't.
   tab.reload()
-  tab.click(css(".segmented button", text: "Night"))
+  choose(tab, "Night")
   expect tries_in(tab) == [
     "WADE LAST ROWER ALOFT, grip 14",
     "ALOFT WAKE LAST ROWER, grip 16",
@@ -241,6 +236,6 @@ test "a night's tries are each judged and logged, and a later, worse one doesn't
     "ALOFT WADE LAST, grip 3",
   ]
 
-  expect tab.attribute(css(".segmented .medal"), "aria-label") == "perfect"
+  expect medals_in(tab) == ["none", "none", "perfect"]
   expect tab.value("Your phrase") == ""
 }

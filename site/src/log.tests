@@ -5,6 +5,7 @@ import ./helpers {
   box_for, choose, go_to, january, mate_says, medals_in, open_today, open_with_log, report_of,
   result_line, text_at, tries_in, try_out,
 }
+import ./rules/log_helpers { log_with_bacon, log_with_try }
 
 with test_tabs
 
@@ -63,12 +64,10 @@ test "a tab that hasn't heard of another's hints and tries doesn't take them bac
 }
 
 // Without its gale, this night demanded 13, and with it 16.
-const log_from_before_the_gale = `{"entries": {"2027-02-12 night": {"trials": [`
-  + `{"words": ["cruise", "hand", "pier", "sound"], "grip": 15, "outcome": "moored"}]}}}`
-
 test "an anchor that was won without the gale stands, and its phrase still counts once" {
+  text = log_with_try("2027-02-12 night", "cruise hand pier sound", 15, "moored")
   tab = open_today()
-  tab.store(:local, "logbook", log_from_before_the_gale)
+  tab.store(:local, "logbook", text)
   go_to(tab, "Feb 12", "Night")
   try_out(tab, "cruise hand pier sound")
   expect report_of(tab) == "Adrift! A grip of 15 is 1 short of the tide."
@@ -130,26 +129,19 @@ fn win_dawn_in_an_old_tab(tab: BrowserTab) {
   tab.store(:local, "logbook", json.encode(old_log))
 }
 
-// BACON at dawn on January 9, as each release has saved it, with any other fields of its entry.
-fn log_with_bacon(fields: Str) -> Text {
-  `{"entries":{"2027-01-09 dawn":{"trials":[{"words":["bacon"],"grip":0,"outcome":"adrift"}],`
-    + fields
-    + "}}}"
-}
-
 type Act = nothing | sound | new_try | hint | nudge
 
 test "whatever the page does to any release's log, an old tab can save, and nothing is lost"
     with Clock = january(9) {
   set_time_limit(120s)
-  (fields, was_nudged) = each(
-    (`"hints":0`, false),
-    (`"hints":0,"nudged":[]`, false),
-    (`"hints":0,"nudged":[["bacon"]]`, true),
+  (text, was_nudged) = each(
+    (log_with_bacon(), false),
+    (log_with_bacon(nudged: []), false),
+    (log_with_bacon(nudged: [["bacon"]]), true),
   )
 
   act = each(Act.all)
-  tab = open_with_log(log_with_bacon(fields))
+  tab = open_with_log(text)
   tab.click("Tie BACON again")
   wait(50ms)
   match act {
@@ -171,7 +163,7 @@ test "whatever the page does to any release's log, an old tab can save, and noth
 
 test "a log that an interim release saved opens with its try, its hint and its nudge"
     with Clock = january(9) {
-  tab = open_with_log(log_with_bacon(`"hints":1,"nudged":[["bacon"]]`))
+  tab = open_with_log(log_with_bacon(hints: 1, nudged: [["bacon"]]))
   for _ in 0..2 {
     tab.click("Tie BACON again")
     expect mate_says(tab) == "3 changes from holding. The mate would swap BACON for another word."
@@ -185,7 +177,7 @@ const not_saved = "Your changes couldn't be saved on this device."
 
 test "a save that fails is told of, and goes in with the next that doesn't"
     with Clock = january(9) {
-  tab = open_with_log(log_with_bacon(`"hints":0`))
+  tab = open_with_log(log_with_bacon())
   tab.set_storage_full(true)
   tab.click("Sound")
   try_out(tab, "gold")
@@ -194,7 +186,7 @@ test "a save that fails is told of, and goes in with the next that doesn't"
   expect tab.has_text(css("body"), not_saved)
   expect tab.attribute("Sound", "aria-pressed") == "true"
   expect tab.count(css(".tries li")) == 2 and tab.count(css(".nudge")) == 1
-  expect tab.stored(:local, "logbook") == log_with_bacon(`"hints":0`)
+  expect tab.stored(:local, "logbook") == log_with_bacon()
 
   tab.set_storage_full(false)
   tab.click("Sound")
@@ -219,7 +211,7 @@ test "each different log that can't be read is kept" {
 
 test "what couldn't be saved is added to what another tab has saved meanwhile"
     with Clock = january(9) {
-  tab = open_with_log(log_with_bacon(`"hints":0`))
+  tab = open_with_log(log_with_bacon())
   tab.set_storage_full(true)
   try_out(tab, "gold")
   tab.set_storage_full(false)
@@ -246,9 +238,7 @@ test "tries, a nudge and a hint are saved as exactly this text" with Clock = jan
   tab.click("Ask the bosun")
   try_out(tab, "GOLD YARD")
   expect tab.stored(:local, "logbook")
-    == `{"entries":{"2027-01-09 dawn":{"trials":[{"words":["bacon"],"grip":0,"outcome":"adrift"},`
-      + `{"words":["gold","yard"],"grip":0,"outcome":"adrift"}],"hints":1},`
-      + `"2027-01-09 dawn nudged bacon":{"trials":[],"hints":0}}}`
+    == `{"entries":{"2027-01-09 dawn":{"trials":[{"words":["bacon"],"grip":0,"outcome":"adrift"},{"words":["gold","yard"],"grip":0,"outcome":"adrift"}],"hints":1},"2027-01-09 dawn nudged bacon":{"trials":[],"hints":0}}}`
 }
 
 test "a failed save's toast can be dismissed, and is back with the next that fails"

@@ -21,3 +21,24 @@ LogText is Json
 pub fn log_of(rows: [RowText]) -> Text {
   json.encode(LogText { entries: Map.of(rows, row => (row.name, row)) })
 }
+
+pub fn try_of(phrase: Str, grip: Int, outcome: Str) -> TryText {
+  TryText { words: phrase.split(' ').list().map(word => Text(word)), grip, outcome }
+}
+
+// A log of one try, with nothing else in its row.
+pub fn log_with_try(berth_name: Str, phrase: Str, grip: Int, outcome: Str) -> Text {
+  log_of([RowText { name: berth_name, trials: [try_of(phrase, grip, outcome)] }])
+}
+
+// BACON at dawn on January 9, as each release has saved it. Only an interim one saves `nudged`.
+pub fn log_with_bacon(hints: Int = 0, nudged: List<List<Text>>? = none) -> Text {
+  log_of([
+    RowText { name: "2027-01-09 dawn", trials: [try_of("bacon", 0, "adrift")], hints, nudged },
+  ])
+}
+
+expect log_with_bacon(nudged: [])
+  == `{"entries":{"2027-01-09 dawn":{"trials":[{"words":["bacon"],"grip":0,"outcome":"adrift"}],"hints":0,"nudged":[]}}}`
+
+expect log_of([RowText { name: "lesson nest" }]) == `{"entries":{"lesson nest":{}}}`

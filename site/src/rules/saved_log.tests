@@ -1,7 +1,7 @@
 import ./date_helpers { date }
 import ./jobs { Job }
 import ./lessons { Lesson }
-import ./log_helpers { RowText, TryText, log_of }
+import ./log_helpers { RowText, TryText, log_of, try_of }
 
 const berth_names: List<Text> = [
   Job.lesson(Lesson.nest).log_name(),
@@ -55,19 +55,20 @@ test "a log that's saved and read back after every deed is the same as one that 
   expect is_in_interim_form(interim_text_of(kept)) == not deeds.is_empty()
 }
 
-const log_with_both_forms = `{"entries": {"lesson nest nudged redder": {},`
-  + ` "lesson nest": {"hints": 1, "nudged": [["deed"], ["redder"]]},`
-  + ` "lesson nest nudged noon peep": {"trials": [], "hints": 0, "nudged": []}}}`
-
 test "the nudges of both forms are read, and one that's in both counts once" {
-  book = logbook_in(log_with_both_forms)
+  book = logbook_in(log_of([
+    RowText { name: "lesson nest nudged redder" },
+    RowText { name: "lesson nest", hints: 1, nudged: [["deed"], ["redder"]] },
+    RowText { name: "lesson nest nudged noon peep", trials: [], hints: 0, nudged: [] },
+  ]))
+
   expect book.entries.keys() == ["lesson nest"]
   expect book.entry("lesson nest")
     == Entry { hints: 1, nudged: [["deed"], ["redder"], ["noon", "peep"]] }
 }
 
 test "a saved log's tries are all read back, even a repeat that wouldn't be logged today" {
-  old_try = TryText { words: ["redder"], grip: 0, outcome: "adrift" }
+  old_try = try_of("redder", 0, "adrift")
   book = logbook_in(log_of([RowText { name: "lesson nest", trials: [old_try, old_try] }]))
   expect book.entry("lesson nest").trials.size == 2
 }

@@ -1,8 +1,10 @@
 import test_tabs { BrowserTab, css, open_tab, wait }
 
 import ../helpers {
-  ask_mate, choose, mate_says, open_practice, open_today, report_of, result_line, text_at, try_out,
+  ask_mate, choose, mate_says, open_practice, open_today, open_with_log, report_of, result_line,
+  text_at, try_out,
 }
+import ../rules/log_helpers { RowText, log_of, log_with_try, try_of }
 
 with test_tabs
 
@@ -96,8 +98,7 @@ test "the practice rope has no mate" {
 test "a try that was put in the log by hand, and makes no sense, gets no count" {
   word = each("salt", "honest sheet", "old old")
   tab = open_today()
-  trial = `{"words": ["` + word.replace(" ", `", "`) + `"], "grip": 0, "outcome": "adrift"}`
-  tab.store(:local, "logbook", `{"entries": {"2027-03-01 dawn": {"trials": [` + trial + "]}}}")
+  tab.store(:local, "logbook", log_with_try("2027-03-01 dawn", word, 0, "adrift"))
   tab.click("Tie {word.upper_ascii()} again")
   expect is_mate_silent(tab)
 }
@@ -172,13 +173,9 @@ test "the mate helps in the lessons" {
   expect ask_mate(tab) == "1 change from holding. {nudge}"
 }
 
-const log_from_before_the_mate = `{"entries": {"2027-03-01 night": {"hints": 2, "trials": [`
-  + `{"words": ["wade", "last", "rower", "aloft"], "grip": 14, "outcome": "moored"}]}}}`
-
 test "a log from before there was a mate opens whole, and its tries get counts" {
-  tab = open_tab("/")
-  tab.store(:local, "logbook", log_from_before_the_mate)
-  tab.reload()
+  trials = [try_of("wade last rower aloft", 14, "moored")]
+  tab = open_with_log(log_of([RowText { name: "2027-03-01 night", trials, hints: 2 }]))
   choose(tab, "Night")
   expect tab.count(css(".alert")) == 0
   expect result_line(tab, 3) == "Night: ⚓ grip 14, 1 try, 2 hints"
@@ -208,10 +205,16 @@ test "a tab that hasn't heard of another's nudge and hint doesn't take them back
   tab = open_today()
   try_out(tab, "moon old")
   try_out(tab, "honest sheet")
-  saved = tab.stored(:local, "logbook") else ""
-  newer = saved.replace(
-    `"hints":0`,
-    each(`"hints":1,"nudged":[["moon","old"]]`, `"hints":1},"2027-03-01 dawn nudged moon old":{`),
+  dawn = RowText {
+    name: "2027-03-01 dawn",
+    trials: [try_of("moon old", 0, "adrift"), try_of("honest sheet", 4, "moored")],
+    hints: 1,
+  }
+
+  // The other tab is of an interim release, or of this one.
+  newer = each(
+    log_of([RowText { ..dawn, nudged: [["moon", "old"]] }]),
+    log_of([dawn, RowText { name: "2027-03-01 dawn nudged moon old" }]),
   )
 
   tab.store(:local, "logbook", newer, is_heard: false)

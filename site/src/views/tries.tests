@@ -5,6 +5,7 @@ import test_tabs { BrowserTab, css, wait }
 import ../helpers {
   choose, medals_in, open_today, report_of, result_line, text_at, tries_in, try_out,
 }
+import ../rules/log_helpers { log_with_try }
 
 with test_tabs
 
@@ -45,9 +46,6 @@ test "a space that's typed during a pull doesn't cost the try" {
   expect tries_in(tab) == ["HOIST HONEST, grip 6"]
 }
 
-const log_with_a_try = `{"entries": {"2027-03-01 dawn": {"trials": [`
-  + `{"words": ["hoist", "sheet"], "grip": 2, "outcome": "adrift"}]}}}`
-
 type Fidget = space | full_stop | letter | backspace | pick | tie_again | sailing | section | enter
 
 fn fidget(tab: BrowserTab, how: Fidget) {
@@ -71,7 +69,7 @@ test "whatever is done during a pull, it reaches its verdict just if its words s
   set_time_limit(120s)
   tab = open_today()
   tab.set_frame_rate(1)
-  tab.store(:local, "logbook", log_with_a_try)
+  tab.store(:local, "logbook", log_with_try("2027-03-01 dawn", "hoist sheet", 2, "adrift"))
   tab.paste("Your phrase", "Hoist, sheet ")
   tab.press("enter")
   wait(sim.one_of([100ms, 1s, 2s]))

@@ -2,6 +2,11 @@ import clock { FakeClock }
 import test_tabs { BrowserTab, css, open_blank_tab, open_tab, wait }
 import time { Date }
 
+// Players' browsers hold logs like this one, so the page has to go on reading it, names and all.
+pub const sample_log: Str = embed "log_sample.json"
+
+pub const unreadable_notice = "Your saved log couldn’t be read, so you’re starting afresh."
+
 pub fn open_practice() -> BrowserTab {
   tab = open_tab("/")
   tab.click("Practice")

@@ -1,6 +1,10 @@
-import test_tabs { css, wait }
+import sim
+import test_tabs { BrowserTab, css, wait }
 
-import ./helpers { january, open_practice, open_today, report_of, text_at, try_out }
+import ./helpers {
+  choose, january, open_practice, open_today, report_of, text_at, tries_in, try_out,
+}
+import ./rules/log_helpers { log_with_try }
 
 with test_tabs
 
@@ -100,4 +104,65 @@ test "pressing Enter again doesn't start the pull over" {
   wait(1s)
   tab.press("enter")
   expect report_of(tab) == "The E loop grips nothing, and runs out."
+}
+
+test "a pull that's called off isn't logged, here or at the next berth" {
+  tab = open_today()
+  tab.type("Your phrase", "hoist honest")
+  tab.press("enter")
+  wait(1s)
+  tab.click("Noon")
+  wait(10s)
+  expect tries_in(tab) == []
+  tab.click("Dawn")
+  expect tries_in(tab) == []
+}
+
+test "a space that's typed during a pull doesn't cost the try" {
+  tab = open_today()
+  tab.set_frame_rate(4)
+  tab.type("Your phrase", "hoist honest")
+  tab.press("enter")
+  wait(1s)
+  tab.press("space")
+  wait(10s)
+  expect tries_in(tab) == ["HOIST HONEST, grip 6"]
+}
+
+type Fidget = space | full_stop | letter | backspace | pick | tie_again | sailing | section | enter
+
+fn fidget(tab: BrowserTab, how: Fidget) {
+  match how {
+    :space => tab.press_in("Your phrase", "space")
+    :full_stop => tab.press_in("Your phrase", ".")
+    :letter => tab.press_in("Your phrase", "s")
+    :backspace => tab.press_in("Your phrase", "backspace")
+    :pick => tab.click("sheet")
+    :tie_again => tab.click("Tie HOIST SHEET again")
+    :sailing => choose(tab, "Dawn")
+    :section => tab.click("Today’s tide")
+    :enter => tab.press_in("Your phrase", "enter")
+  }
+}
+
+// The pull takes a little over 3 seconds, and these moments fall in each of its stages.
+test "whatever is done during a pull, it reaches its verdict just if its words stayed as they were" (
+  fidgets: [Fidget; 2],
+) {
+  set_time_limit(120s)
+  tab = open_today()
+  tab.set_frame_rate(1)
+  tab.store(:local, "logbook", log_with_try("2027-03-01 dawn", "hoist sheet", 2, "adrift"))
+  tab.paste("Your phrase", "Hoist, sheet ")
+  tab.press("enter")
+  wait(sim.one_of([100ms, 1s, 2s]))
+  var has_changed = false
+  for how in fidgets {
+    if has_changed { break }
+    fidget(tab, how)
+    has_changed = tab.texts(css(".word")) != ["HOIST", "SHEET"]
+  }
+
+  wait(6s)
+  expect report_of(tab).starts_with("Adrift!") == not has_changed
 }

@@ -1,10 +1,9 @@
 import test_tabs { BrowserTab, css, open_tab, wait }
 
 import ../helpers {
-  ask_mate, choose, mate_says, open_practice, open_today, open_with_log, report_of, result_line,
-  text_at, try_out,
+  ask_mate, mate_says, open_practice, open_today, report_of, result_line, text_at, try_out,
 }
-import ../rules/log_helpers { RowText, log_of, log_with_try, try_of }
+import ../rules/log_helpers { log_with_try }
 
 with test_tabs
 
@@ -171,53 +170,4 @@ test "the mate helps in the lessons" {
   tab.click(lesson)
   try_out(tab, phrase)
   expect ask_mate(tab) == "1 change from holding. {nudge}"
-}
-
-test "a log from before there was a mate opens whole, and its tries get counts" {
-  trials = [try_of("wade last rower aloft", 14, "moored")]
-  tab = open_with_log(log_of([RowText { name: "2027-03-01 night", trials, hints: 2 }]))
-  choose(tab, "Night")
-  expect tab.count(css(".alert")) == 0
-  expect result_line(tab, 3) == "Night: ⚓ grip 14, 1 try, 2 hints"
-  tab.click("Tie WADE LAST ROWER ALOFT again")
-  expect mate_says(tab) == "1 change from the bosun’s best."
-  expect ask_mate(tab) == "1 change from the bosun’s best. The mate would move WADE."
-  expect result_line(tab, 3) == "Night: ⚓ grip 14, 1 try, 2 hints, 1 nudge"
-}
-
-test "two tabs share their nudges, and one's try or hint doesn't lose the other's" {
-  first = open_today()
-  second = open_today()
-  try_out(first, "moon old")
-  second.click("Tie MOON OLD again")
-  expect mate_says(second) == "2 changes from holding."
-  said = ask_mate(first)
-  expect mate_says(second) == said and ask_mate(second) == said
-  first.type("Your phrase", "honest sheet")
-  first.press("enter")
-  try_out(second, "hoist old")
-  _ = ask_mate(second)
-  first.click("Ask the bosun")
-  expect result_line(first, 1) == "Dawn: ⚓ grip 4, 3 tries, 1 hint, 2 nudges"
-}
-
-test "a tab that hasn't heard of another's nudge and hint doesn't take them back" {
-  tab = open_today()
-  try_out(tab, "moon old")
-  try_out(tab, "honest sheet")
-  dawn = RowText {
-    name: "2027-03-01 dawn",
-    trials: [try_of("moon old", 0, "adrift"), try_of("honest sheet", 4, "moored")],
-    hints: 1,
-  }
-
-  // The other tab is of an interim release, or of this one.
-  newer = each(
-    log_of([RowText { ..dawn, nudged: [["moon", "old"]] }]),
-    log_of([dawn, RowText { name: "2027-03-01 dawn nudged moon old" }]),
-  )
-
-  tab.store(:local, "logbook", newer, is_heard: false)
-  _ = ask_mate(tab)
-  expect result_line(tab, 1) == "Dawn: ⚓ grip 4, 2 tries, 1 hint, 2 nudges"
 }

@@ -1,6 +1,6 @@
 import test_tabs { BoundingBox, BrowserTab, css, open_blank_tab, wait }
 
-import ./helpers { go_to, report_of, text_at, try_out }
+import ./helpers { go_to, open_today, report_of, text_at, try_out }
 
 with test_tabs
 
@@ -29,6 +29,28 @@ fn expect_in_sight(tab: BrowserTab, selector: Str) {
     expect is_on_screen(box)
     tab.hover(css(":nth-child({i + 1} of {selector})"))
   }
+}
+
+test "the page fits a small phone, and a pull brings the harbor back into sight" {
+  tab = open_today()
+  tab.set_frame_rate(4)
+  tab.resize(320, 560)
+  tab.click("Night")
+  tab.type("Your phrase", "aloft wade last rower")
+  expect tab.attribute(css("#harbor > svg"), "viewBox") == "0 0 560 500"
+  tab.click("Let the ferry pull")
+  wait(6s)
+  expect not tab.overflows_horizontally(css("html"))
+  expect tab.bounding_box(css("#harbor")).y > -1.0
+}
+
+test "on a phone, going on to the next sailing brings its orders into sight" {
+  tab = open_today()
+  tab.resize(390, 640)
+  try_out(tab, "hoist honest")
+  tab.click("On to noon")
+  wait(1s)
+  expect tab.bounding_box(css("#orders")).y > -1.0
 }
 
 test "on a phone, night's tangle and locker stay in sight together as words are picked" {

@@ -5,7 +5,7 @@ import ./timetable { Sailing, berth_for }
 
 const march_1 = date("2027-03-01")
 
-test "the mate's count and nudge are those of the ticket's cases" {
+test "the count and the nudge are right for either goal, each kind of change, and a tie" {
   (sailing, phrase, goal, count, nudge) = each<(Sailing, Text, Goal, Int, Nudge)>(
     (:dawn, "bait moon old", :holding, 3, :take_out("bait")),
     (:dawn, "moon old", :holding, 2, :swap("moon")),

@@ -8,6 +8,8 @@ import ./rules/jobs { Job }
 import ./rules/lessons { Lesson }
 import ./rules/loops { pair_off }
 import ./rules/phrases { Problem }
+import ./rules/picking { toggled }
+import ./rules/practice
 import ./rules/timetable { Sailing }
 import ./today
 
@@ -27,7 +29,7 @@ pub live loops = pair_off(@letters)
 
 pub live problem: Problem? = match @berth {
   some(berth) => berth.gear.problem_with(@words)
-  none => phrases.practice_problem(@words, practice_length)
+  none => practice.problem_with(@words, practice_length)
 }
 
 // What may be pulled is all on the rope.
@@ -63,7 +65,7 @@ pub fn set_typed(text: Str) {
 
 pub fn toggle(word: Str) {
   gear = @berth?.gear else return
-  set_words(gear.toggled(@words, word))
+  set_words(toggled(gear, @words, word))
 }
 
 // The space at the end lets the next word be typed straight away.

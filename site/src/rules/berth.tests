@@ -1,4 +1,4 @@
-import ./phrases { words_in }
+import ./reading { words_in }
 
 // The best of these is HOT SHOTS or SHOTS HOT, and MURMUR has a grip of 3.
 fn berth_at(strength: Strength) -> Berth {

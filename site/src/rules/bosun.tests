@@ -1,4 +1,4 @@
-import ./phrases { words_in }
+import ./reading { words_in }
 
 fn best_of(locker: List<Text>, rope_length: Size) -> List<Text> {
   best_phrase(Gear { locker, rope_length })

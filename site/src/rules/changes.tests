@@ -1,4 +1,4 @@
-import ./phrases { words_in }
+import ./reading { words_in }
 
 fn phrases_after(typed: Str, rope_length: Size) -> Text {
   gear = Gear { locker: ["boat", "oats", "sea", "tar"], rope_length }

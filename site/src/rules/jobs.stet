@@ -3,7 +3,8 @@ import time { Date }
 
 import ./berth { Berth }
 import ./lessons { Lesson }
-import ./phrases
+import ./practice
+import ./reading
 import ./timetable { Sailing, berth_for }
 
 // The practice rope takes any letters, and has no tide to hold against.
@@ -24,9 +25,9 @@ pub fn Job.opening(self) -> Text {
 
 pub fn Job.words_in(self, typed: Str) -> List<Text> {
   // Whatever the practice rope lets through, a berth gets the words as they were spelled.
-  claim if self != :practice { result == phrases.words_in(typed) }
+  claim if self != :practice { result == reading.words_in(typed) }
 
-  if self == :practice { phrases.practice_words_in(typed) } else { phrases.words_in(typed) }
+  if self == :practice { practice.words_in(typed) } else { reading.words_in(typed) }
 }
 
 // Saved logbooks are keyed by these names, so they mustn't change.

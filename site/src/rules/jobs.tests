@@ -21,7 +21,7 @@ test "of all of Unicode, practice reads just the apostrophes and the listed lett
     } else if "'’".contains("{char}") {
       ["x", "z"]
     } else {
-      phrases.words_in(typed)
+      reading.words_in(typed)
     }
 
     expect Job.practice.words_in(typed) == expected

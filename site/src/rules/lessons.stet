@@ -1,6 +1,7 @@
 // Four small berths, each of which teaches one rule. Each opens with a phrase already on the rope.
 import ./berth { Berth }
-import ./phrases { Gear, words_in }
+import ./phrases { Gear }
+import ./reading { words_in }
 
 pub table Lesson | title: Str                 | rope_length: Size | opening: Str | locker: Str {
   interlock      | "Interlocking loops grip"  | 5                 | "onion"      | "level noon onion"

@@ -1,6 +1,6 @@
 import ./date_helpers { date }
 import ./lessons { Lesson }
-import ./phrases { words_in }
+import ./reading { words_in }
 import ./timetable { Sailing, berth_for }
 
 const march_1 = date("2027-03-01")

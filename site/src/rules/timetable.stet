@@ -5,7 +5,8 @@ import time { Date }
 import ./berth { Berth }
 import ./gale
 import ./moon
-import ./phrases { Gear, words_in }
+import ./phrases { Gear }
+import ./reading { words_in }
 
 const word_file: Str = embed "words.txt"
 const built_in_words: List<Text> = words_in(word_file)

@@ -2,12 +2,13 @@
 import ../deck
 import ../rules/marks { marks_in }
 import ../rules/phrases { Gear }
+import ../rules/picking
 import ./rope { capital }
 
 pub view Locker(gear: Gear) {
   <div class="locker" role="group" aria-label="Locker">
     for word in gear.locker {
-      <Word word={word} has_room={gear.has_room(deck.words, word)}/>
+      <Word word={word} has_room={picking.has_room(gear, deck.words, word)}/>
     }
     <small>"Underlined letters would pair with one on the rope."</small>
   </div>

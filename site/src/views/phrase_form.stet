@@ -1,7 +1,9 @@
 // Where the deckhand types a phrase, or picks its words from the locker.
 import ../deck
 import ../pull
+import ../rules/advising { problem_as_typed }
 import ../rules/phrases { Problem }
+import ../rules/reading { is_last_word_open }
 import ../screen
 import ./locker { Locker }
 
@@ -51,7 +53,7 @@ fn room_left() -> Text {
 
 fn problem_to_show() -> Problem? {
   match deck.berth {
-    some(berth) => berth.gear.problem_as_typed(deck.words, is_last_word_open())
+    some(berth) => problem_as_typed(berth.gear, deck.words, is_last_word_open(deck.typed))
     none => deck.problem
   }
 }
@@ -70,8 +72,4 @@ fn advice_on(problem: Problem?) -> Text {
     :too_long(extra) => "That’s {extra.with_noun("letter", "letters")} too long for this rope."
     :not_letters => "Only the letters A to Z go on a rope."
   }
-}
-
-fn is_last_word_open() -> Bool {
-  deck.words.last() is some(word) and deck.typed.lower_ascii().ends_with(word)
 }

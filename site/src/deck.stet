@@ -4,33 +4,31 @@ import time { Date }
 import ./log
 import ./pull
 import ./rules/berth { Berth }
+import ./rules/draft { Draft }
 import ./rules/jobs { Job }
 import ./rules/lessons { Lesson }
 import ./rules/loops { pair_off }
-import ./rules/phrases { Problem }
+import ./rules/phrases
 import ./rules/picking { toggled }
-import ./rules/practice
 import ./rules/timetable { Sailing }
 import ./today
-
-pub const practice_length = 20
 
 pub var job = first_job()
 
 // Each job keeps its own phrase, so that nothing is lost by looking at another.
-var drafts = Map<Job, Text>()
+var texts = Map<Job, Text>()
 
 pub live berth: Berth? = @job.berth()
-pub live rope_length: Size = @berth?.gear.rope_length else practice_length
-pub live typed: Text = @drafts.get(@job) else @job.opening()
-pub live words = @job.words_in(@typed)
+pub live typed: Text = @texts.get(@job) else @job.opening()
+
+live draft = Draft.of(@typed, @berth)
+
+pub live rope_length = @draft.rope_length
+pub live words = @draft.words
+pub live problem = @draft.problem
+pub live problem_to_show = @draft.problem_to_show
 pub live letters = phrases.letters_that_fit(@words, @rope_length)
 pub live loops = pair_off(@letters)
-
-pub live problem: Problem? = match @berth {
-  some(berth) => berth.gear.problem_with(@words)
-  none => practice.problem_with(@words, practice_length)
-}
 
 // What may be pulled is all on the rope.
 tested claim if @problem is none { @letters == phrases.letters_of(@words).bytes }
@@ -59,8 +57,8 @@ pub fn take_up(next: Job) {
 
 // A pull goes on if only the spaces, marks or capitals have changed, since it's the same phrase.
 pub fn set_typed(text: Str) {
-  if not pull.is_under_way or @job.words_in(text) != @words { pull.call_off() }
-  @drafts[@job] = text
+  if not pull.is_under_way or Draft.of(text, @berth).words != @words { pull.call_off() }
+  @texts[@job] = text
 }
 
 pub fn toggle(word: Str) {

@@ -3,14 +3,14 @@ import time { Date }
 
 import ./berth { Berth }
 import ./lessons { Lesson }
-import ./practice
-import ./reading
 import ./timetable { Sailing, berth_for }
 
 // The practice rope takes any letters, and has no tide to hold against.
 pub type Job = lesson(Lesson) | sailing(day: Date, sailing: Sailing) | practice
 
 pub fn Job.berth(self) -> Berth? {
+  claim (result is none) == (self == :practice)
+
   match self {
     :lesson(lesson) => lesson.berth()
     :sailing(day, sailing) => berth_for(day, sailing)
@@ -21,13 +21,6 @@ pub fn Job.berth(self) -> Berth? {
 // What's on the rope before the deckhand has touched it.
 pub fn Job.opening(self) -> Text {
   if self is :lesson(lesson) { lesson.opening } else { "" }
-}
-
-pub fn Job.words_in(self, typed: Str) -> List<Text> {
-  // Whatever the practice rope lets through, a berth gets the words as they were spelled.
-  claim if self != :practice { result == reading.words_in(typed) }
-
-  if self == :practice { practice.words_in(typed) } else { reading.words_in(typed) }
 }
 
 // Saved logbooks are keyed by these names, so they mustn't change.

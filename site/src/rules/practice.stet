@@ -2,6 +2,8 @@
 import ./phrases { Problem, letters_of, letters_that_fit, overrun_by, rope_for }
 import ./reading
 
+pub const length = 20
+
 // It asks for a name, so it lets off apostrophes and the commonest accents.
 pub fn words_in(typed: Str) -> List<Text> {
   var plain = ""

@@ -1,15 +1,11 @@
 // Where the deckhand types a phrase, or picks its words from the locker.
 import ../deck
 import ../pull
-import ../rules/advising { problem_as_typed }
 import ../rules/phrases { Problem }
-import ../rules/reading { is_last_word_open }
 import ../screen
 import ./locker { Locker }
 
 pub view PhraseForm() {
-  live problem = problem_to_show()
-
   <form on.submit={start_pull()}>
     <div class="entry">
       <label for="phrase">"Your phrase"</label>
@@ -27,8 +23,8 @@ pub view PhraseForm() {
       <button type="button" class="ghost small" disabled={deck.typed.is_empty()} on.click={clear()}>
         "Clear"
       </button>
-      <small id="advice" class.danger={is_a_mistake(@problem)} aria-live="polite">
-        {advice_on(@problem)}
+      <small id="advice" class.danger={is_a_mistake(deck.problem_to_show)} aria-live="polite">
+        {advice_on(deck.problem_to_show)}
       </small>
     </div>
     if not screen.is_narrow and deck.berth is some(berth) { <Locker gear={berth.gear}/> }
@@ -49,13 +45,6 @@ fn clear() { deck.set_typed("") }
 fn room_left() -> Text {
   room = deck.rope_length - deck.letters.size
   if room == 0 { "The rope is full." } else { "Room for {room.with_noun("letter", "letters")}." }
-}
-
-fn problem_to_show() -> Problem? {
-  match deck.berth {
-    some(berth) => problem_as_typed(berth.gear, deck.words, is_last_word_open(deck.typed))
-    none => deck.problem
-  }
 }
 
 fn is_a_mistake(problem: Problem?) -> Bool {

@@ -1,3 +1,5 @@
+import ./jobs { Job }
+
 // Each plain letter, and then all that stand for it on the practice rope.
 const spellings: List<(Text, Text)> = [
   ("a", "àáâãäåÀÁÂÃÄÅ"),
@@ -24,6 +26,6 @@ test "of all of Unicode, practice reads just the apostrophes and the listed lett
       reading.words_in(typed)
     }
 
-    expect Job.practice.words_in(typed) == expected
+    expect Draft.of(typed, Job.practice.berth()).words == expected
   }
 }

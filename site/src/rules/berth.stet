@@ -40,6 +40,13 @@ pub spec fn Berth.has_tide_of(self, percent: Int) -> Bool {
 pub type Outcome = adrift | moored | perfect
 Outcome is Json
 
+// A better outcome has a higher rank. Nothing goes by the order of the cases themselves.
+pub table rank_of(outcome: Outcome) -> Int {
+  :adrift  => 0
+  :moored  => 1
+  :perfect => 2
+}
+
 pub data Trial { words: List<Text>, grip: Int, outcome: Outcome }
 Trial is Json
 

@@ -1,5 +1,5 @@
 // The record of what a player has tried at each berth. saved_log.stet has the form that's saved.
-import ./berth { Outcome, Trial }
+import ./berth { Outcome, Trial, rank_of }
 
 // `hints` is how many words of the bosun's phrase the player has asked to see, and `nudged` has
 // each phrase that they've asked the mate about.
@@ -48,8 +48,13 @@ pub fn Logbook.record(edit self, berth_name: Str, trial: Trial) {
 // Whether the phrase has done at least as well already.
 spec fn is_repeat(trial: Trial, earlier: [Trial]) -> Bool {
   any other in earlier {
-    other.words == trial.words and Int(other.outcome) >= Int(trial.outcome)
+    other.words == trial.words and is_no_worse(other.outcome, trial.outcome)
   }
+}
+
+// The claims don't go by `rank_of`, so that a slip there doesn't change them too.
+spec fn is_no_worse(outcome: Outcome, than: Outcome) -> Bool {
+  outcome == than or outcome == :perfect or than == :adrift
 }
 
 // A phrase that's pulled a second time is still only one try, even if it was first judged by a page
@@ -58,7 +63,8 @@ fn Entry.record(edit self, trial: Trial) {
   claim @trials == if is_repeat(trial, old @trials) { old @trials } else { old @trials + [trial] }
   claim @hints == old @hints and @nudged == old @nudged
 
-  if @trials.any(it => it.words == trial.words and Int(it.outcome) >= Int(trial.outcome)) { return }
+  rank = rank_of(trial.outcome)
+  if @trials.any(it => it.words == trial.words and rank_of(it.outcome) >= rank) { return }
   @trials.push(trial)
 }
 
@@ -89,10 +95,10 @@ pub fn Entry.standing(self) -> Outcome? {
   claim (result is none) == @trials.is_empty()
   claim if result is some(best) {
     @trials.any(trial => trial.outcome == best)
-      and every trial in @trials { Int(trial.outcome) <= Int(best) }
+      and every trial in @trials { is_no_worse(best, trial.outcome) }
   }
 
-  @trials.max_by(trial => Int(trial.outcome))?.outcome
+  @trials.max_by(trial => rank_of(trial.outcome))?.outcome
 }
 
 pub fn Entry.has_held(self) -> Bool {

@@ -12,8 +12,9 @@ pub view Report() {
       if tracing.traced is some(one) {
         {grips_of(one)}
       } else if pull.step is :over(grip, outcome) {
-        <strong>{headline(outcome, grip)}</strong>
-        " {verdict(grip)}"
+        verdict = verdict_on(outcome, grip)
+        <strong>{verdict.headline}</strong>
+        " {verdict.detail}"
       } else {
         {commentary()}
       }
@@ -64,29 +65,33 @@ fn grips_of(one: Loop) -> Text {
   "The {name_of(one)} loop grips {others}{last}."
 }
 
-fn headline(outcome: Outcome?, grip: Int) -> Text {
-  match outcome {
-    some(:adrift) => "Adrift!"
-    some(:moored) => "Made fast!"
-    some(:perfect) => "A perfect hitch!"
-    none => "A grip of {grip}."
+data Verdict { headline: Text, detail: Text }
+
+fn verdict_on(outcome: Outcome?, grip: Int) -> Verdict {
+  (some(ending), some(berth)) = (outcome, deck.berth) else return practice_verdict(grip)
+  match ending {
+    :adrift => Verdict {
+      headline: "Adrift!",
+      detail: "A grip of {grip} is {berth.demand - grip} short of the tide.",
+    }
+    :moored => Verdict {
+      headline: "Made fast!",
+      detail: "A grip of {grip} holds. The bosun can get {berth.best_grip}.",
+    }
+    :perfect => Verdict {
+      headline: "A perfect hitch!",
+      detail: "A grip of {grip} holds, and matches the bosun.",
+    }
   }
 }
 
-fn verdict(grip: Int) -> Text {
-  berth = deck.berth else {
-    return if grip == 0 {
+fn practice_verdict(grip: Int) -> Verdict {
+  Verdict {
+    headline: "A grip of {grip}.",
+    detail: if grip == 0 {
       "No two loops interlock."
     } else {
       "The pull leaves {pull.remaining.size} loops."
-    }
-  }
-
-  if grip < berth.demand {
-    "A grip of {grip} is {berth.demand - grip} short of the tide."
-  } else if grip < berth.best_grip {
-    "A grip of {grip} holds. The bosun can get {berth.best_grip}."
-  } else {
-    "A grip of {grip} holds, and matches the bosun."
+    },
   }
 }

@@ -4,6 +4,7 @@ import worker
 import ./deck
 import ./log
 import ./pull
+import ./rules/berth { Berth }
 import ./rules/jobs { Job }
 import ./rules/logbook { Entry }
 import ./rules/mate { Advice, Goal, advice_for, goal_for }
@@ -13,8 +14,11 @@ const time_to_load_worker = 2s
 
 data Question { job: Job, words: List<Text>, goal: Goal }
 
+// There's no advice for a try that makes no sense, as in a log that was edited by hand.
+type Answer = advice(Advice) | no_advice
+
 // An answer is kept under its question, so it can never be shown for another phrase or goal.
-var answers = Map<Question, Advice?>()
+var answers = Map<Question, Answer>()
 
 // The mate starts to work as the pull begins, so that the count is ready with the verdict.
 live question: Question? = {
@@ -31,24 +35,30 @@ pub live shown: (Goal, Advice)? = answer_to_show()
 fn answer_to_show() -> (Goal, Advice)? {
   if pull.is_under_way { return none }
   asked = try @question
-  (asked.goal, try try @answers.get(asked))
+  some(:advice(advice)) = @answers.get(asked) else return none
+  (asked.goal, advice)
 }
 
-// A search can go through thousands of phrases, so it's kept off the page's own thread, unless the
-// worker's script can't be loaded in time.
 task find_answer {
   restart on @question
 
   asked = @question else return
   berth = deck.berth else return
   if @answers.has(asked) { return }
-  answer = if await is_worker_ready() {
-    await worker.run(() => advice_for(berth, asked.words, asked.goal))
-  } else {
-    none
-  }
+  answer = await search(berth, asked.words, asked.goal)
+  @answers[asked] = answer
+}
 
-  @answers[asked] = answer else advice_for(berth, asked.words, asked.goal)
+// A search can go through thousands of phrases, so the page only does it itself if it has to.
+fn search(berth: Berth, words: [Text], goal: Goal) -> Answer {
+  if not await is_worker_ready() { return answer_for(berth, words, goal) }
+
+  // This gives none only if the worker's script fails to load after all.
+  await worker.run(() => answer_for(berth, words, goal)) else answer_for(berth, words, goal)
+}
+
+fn answer_for(berth: Berth, words: [Text], goal: Goal) -> Answer {
+  :advice(advice_for(berth, words, goal) else return :no_advice)
 }
 
 // A download can hang without failing. It's an empty job that's timed, so that a long search isn't

@@ -8,12 +8,12 @@ import ./rules/berth { Berth }
 import ./screen
 import ./sound
 import ./today
-import ./tracing
 import ./views/chart { Chart }
 import ./views/harbor { Harbor }
 import ./views/locker { Locker }
 import ./views/orders { Orders }
 import ./views/phrase_form { PhraseForm }
+import ./views/pointing
 import ./views/tries { Tries }
 import ./views/word_order { WordOrder }
 
@@ -41,7 +41,7 @@ fn open(chosen: Section) {
 }
 
 view Page() {
-  <div class="page" on.pointermove={tracing.follow(event)}>
+  <pointing.Area class="page">
     <header>
       <hgroup>
         <h1>"A Hitch in the Word"</h1>
@@ -76,7 +76,7 @@ view Page() {
       </tabs.Panel>
     </main>
     <toasts.ToastList/>
-  </div>
+  </pointing.Area>
 }
 
 // On a phone the locker comes straight after the harbor, so that both fit on the screen. It's moved

@@ -1,13 +1,11 @@
 // Pointing at a loop picks it out in the tangle and on the chart, with the loops that it grips.
+// views/pointing.stet hears the pointer, and the chart hears the focus.
 import ./deck
 import ./pull
 import ./rules/loops { Loop, interlock }
 
 // The place of the letter that the pointer or the focus last came to.
-var pointed: Int? = none
-
-// Where the pointer is in the window.
-var pointer: (F64, F64)? = none
+var letter_place: Int? = none
 
 pub live traceable: List<Loop> = if pull.is_under_way or pull.outcome == :adrift {
   []
@@ -16,7 +14,7 @@ pub live traceable: List<Loop> = if pull.is_under_way or pull.outcome == :adrift
 }
 
 pub live traced: Loop? =
-  @traceable.first_where(one => @pointed == some(one.start) or @pointed == some(one.end))
+  @traceable.first_where(one => @letter_place == some(one.start) or @letter_place == some(one.end))
 
 pub live gripped: List<Loop> =
   pull.remaining.filter(other => { @traced is some(one) and interlock(one, other) })
@@ -26,23 +24,14 @@ pub live gripped: List<Loop> =
 task let_go {
   restart on deck.letters, pull.step
 
-  @pointed = none
+  @letter_place = none
 }
 
-pub fn point_at(place: Int) { @pointed = place }
-
-// A browser says that the pointer has entered a letter that drifts under it, and some say that it
-// has moved. So only a move to a new position counts.
-pub fn move_over(place: Int, event: PointerEvent) {
-  if @pointer != some((event.client_x, event.client_y)) { point_at(place) }
-}
-
-// The page calls this for every move, after any letter has heard of it.
-pub fn follow(event: PointerEvent) { @pointer = (event.client_x, event.client_y) }
+pub fn point_at(place: Int) { @letter_place = place }
 
 // The focus may leave one letter while the pointer is on another.
 pub fn leave(place: Int) {
-  if @pointed == some(place) { @pointed = none }
+  if @letter_place == some(place) { @letter_place = none }
 }
 
 // Whether another loop is being traced, which has nothing to do with this one.

@@ -5,6 +5,7 @@ import ../rules/loops { Loop }
 import ../screen
 import ../shapes/brackets { crossings_of, levels_of }
 import ../tracing
+import ./pointing
 import ./rope { capital }
 
 const chart_height = 156.0
@@ -76,21 +77,19 @@ view Tile(place: Int, x: F64, width: F64) {
 
     // Tab stops once at each loop, on its first letter. A tap gives any letter the focus.
     is_stop = tracing.traceable.any(one => one.start == place)
-    <g
+    <pointing.Letter
+      place={place}
       class="tile twine-{number else -1}"
       class.paired={is_paired}
       role="img"
       aria-label="{capital(letter)} at {place + 1}"
       tabindex={if is_stop { 0 } else { -1 }}
-      on.pointermove={tracing.move_over(place, event)}
-      on.pointerdown={tracing.point_at(place)}
-      on.pointerleave={tracing.leave(place)}
       on.focus={tracing.point_at(place)}
       on.blur={tracing.leave(place)}
     >
       <rect x={x - width / 2.0} y={rope_y - 16.0} width={width} height="32" rx="8"/>
       <text x={x} y={rope_y + 7.0}>{capital(letter)}</text>
-    </g>
+    </pointing.Letter>
   } else {
     <circle class="room" cx={x} cy={rope_y} r="5"/>
   }

@@ -6,6 +6,7 @@ import ../shapes/cord
 import ../shapes/points { Point }
 import ../shapes/tangle { Rope, bead_radius, point_of }
 import ../tracing
+import ./pointing
 
 // Pinched beads touch, but they part a little as the rope swings, which mustn't open their pinch.
 const closed_within = 2.0 * bead_radius + 4.0
@@ -30,16 +31,14 @@ pub view RopeDrawing(chain: [Point], rope: Rope, is_tied: Bool) {
     }
     // The letters come last, so that nothing is painted over them.
     for place, letter in deck.letters key place {
-      <g
+      <pointing.Letter
+        place={place}
         class="bead"
-        on.pointermove={tracing.move_over(place, event)}
-        on.pointerdown={tracing.point_at(place)}
-        on.pointerleave={tracing.leave(place)}
         transform="translate({chain[point_of(place)].written()})"
       >
         <circle r={bead_radius - 1.0}/>
         <text y="6.5">{capital(letter)}</text>
-      </g>
+      </pointing.Letter>
     }
   </g>
 }

@@ -1,223 +1,250 @@
 # A Hitch in the Word
 
-Moor a ferry with words. You type a short phrase along a rope, and matching letters are pinched
-together into loops. Two loops grip only if their ends alternate, as O and N do in ONION. Then the
-ferry pulls, the loose loops run out one by one, and you see whether the rest holds against the tide.
+This is a word game on a web page. You're a deckhand, and you moor a ferry by typing a short phrase
+along her rope. Matching letters are pinched together into loops, and two loops grip only if their
+ends alternate, as the O and N loops do in ONION. Then the ferry pulls, the loose loops run out, and you
+see whether what's left has enough grip to hold against the tide.
 
-    stet run --watch    # serves it at http://127.0.0.1:8080
-    stet test           # runs the tests, and with --scripts those in test/, which need Python
-    stet prove          # proves the claims
-    stet release        # writes the site to site/dist
+Two shipmates help you. The **bosun** knows the best phrase, and will give it away a word at a time.
+The **mate** looks at your own phrase instead, and says what to change.
 
-It's written in Stet, whose pages are experimental. It has been tried only in Chromium.
+## Moor your first ferry
 
-## How to play
+The game is written in Stet, whose pages are experimental, and it has been tried only in Chromium. Run
+this in the project's folder, and open http://127.0.0.1:8080.
 
-- **Lessons** teach the rules on four small ropes. A newcomer starts there.
-- **Today's tide** has three sailings, with ropes of 11, 15 and 19 letters. Type words from the
-  locker, or pick them, and drag them into another order. Then let the ferry pull.
-- The chart shows the same rope pulled straight, with a dot for each grip. Point at a letter, or Tab
-  to it on the chart, to trace its loop.
-- Meeting the tide earns an anchor, and matching the bosun's best earns a star. The bosun will give
-  that phrase away a word at a time.
-- The **mate** helps with your own phrase instead. Letters that would pair are marked in the locker,
-  each try is told how many changes it is from the goal, and Ask the mate says what to change.
-- A **gale** blows on Fridays, and makes that day's sailings demand more grip.
-- The **tide table** opens any day of the last four weeks, and **Practice** takes any 20 letters.
+    stet run --watch
+
+1. Choose **Lessons**, and then **1**. A newcomer starts there. ONION is already on the rope.
+2. Press **Let the ferry pull**. The loops' ends run O N O N, so they make one gripping pair. The page
+   says "A perfect hitch! A grip of 1 holds, and matches the bosun."
+3. Press **Next lesson**, and let the ferry pull on REDDER. Each loop lies inside another, so they all
+   run out. The page says "Adrift! A grip of 0 is 1 short of the tide."
+4. Press **Clear**, type CHURCH, and let her pull again. The ends run C H C H, and she's moored.
+
+After the four lessons comes **Today's tide**, with three sailings at dawn, noon and night. Each lesson
+or sailing is a **berth**, which is one puzzle. It has a length of rope, a **locker** of words to use,
+and a tide that demands some grip. Type the words or pick them, and drag them into another order if you
+like. Each phrase that you pull is a **try**. One that holds earns an anchor, and one that matches the
+bosun's best earns a star. Those are the two medals.
+
+Under the harbor, a chart shows the same rope pulled straight, with a dot for each grip. The **tide
+table** opens any day of the last four weeks, **Copy results** copies a day's medals to send to a friend,
+and **Practice** has a rope with no locker and no tide.
 
 ## The rules
 
-From the brief:
+### Loops and grip
 
-1. Repeated letters pair off in order of appearance, and no letter belongs to two loops.
-2. Grip is the exact number of pairs of loops whose ends alternate.
-3. The tide never demands more grip than a known phrase achieves on that length of rope.
-
-Beyond the brief:
-
-- Each sailing has a locker of 8, 10 or 12 words, drawn from 577 built-in ones, and each may be used
-  once. With a whole dictionary, PLANT PLANTS would be the answer to everything. A locker is
-  drawn again until it allows a grip of at least 5, 8 or 15.
-- Spaces take up no rope, and a phrase needn't fill it. The lessons have a few words of their own.
-- The case of A to Z doesn't matter, and the marks `, . ; : ! ? -` count as spaces. So do a phone's
-  en dash, em dash and ellipsis, `– — …`. Any other mark is part of a word, so that word can't be tied.
-- On the practice rope alone, the apostrophes `'` and `’` count as spaces too, and these letters and their
-  capitals go on the rope as the plain letter, and pair with it: àáâãäå, ç, èéêë, ìíîï, ñ, òóôõöø, ùúûü
-  and ýÿ. Anything else is refused, such as Ł, ß, a digit, or an accent that's a character of its own.
-- Whenever a word is typed and the ferry can't pull, the advice gives a true reason. If the only trouble
-  is that the last word needs more letters to be one from the locker, it's calmly said to be unfinished.
-  But letters that already overrun the rope are a mistake.
-- The known phrase is the bosun's, which is the best that the locker allows. A day's tide demands from
-  55% of its grip at the moon's quarters to 85% at the new and the full moon, rounded up. That's the
-  moon's share.
-- The date is the player's own, and everyone gets the same lockers for a date. Changing words.txt
-  changes every day's lockers, including past ones.
+- Repeated letters pair off in order of appearance, and no letter belongs to two loops.
+- Grip is the exact number of pairs of loops whose ends alternate.
 - A loop is loose if it grips no other. Loose loops run out from the ferry's end, each going by its
   letter that's nearer the ferry.
-- There's no limit on tries. The same phrase counts once, and a pull doesn't count if its words or its
-  sailing are changed, or the page is left, before the verdict. Tries and hints are saved in the
-  browser. A half-typed phrase isn't.
-- Once a pull begins, its commentary and then its verdict stay on show until the player points at a
-  letter, by moving or pressing the mouse, by touch or by key. A letter that comes to a resting mouse
-  traces nothing.
-- A press that comes less than half a second after one that gave a word of the bosun's gives nothing
-  and logs nothing, whether it's by mouse, touch or key. So a double click costs one hint.
-- While a pair's letters are still apart, a thread of their color joins them. It swells into a pinch
-  when they meet.
-- On a screen under 640 pixels wide, the locker comes straight after the harbor, so that at 390 by 664
-  the whole tangle, the verdict, the mate and every word fit in view together. The rest may need a
-  scroll. Nothing covers the control that has the focus, so toasts are at the top there.
-- In a dark or a light contrast theme, every word and number can be read, and the locker's marks, the
-  gauge's lit pips, the medals and the tide table's water all show. The harbor keeps its own colors.
-- A try, a hint or a nudge that's been logged stays logged, so a later, worse try never costs a medal.
+
+### Phrases
+
+- A phrase **may be tied** if it isn't empty, its words are in the locker, none is used twice, and it
+  fits the rope. The ferry pulls on no other. Spaces take up no rope, and a phrase needn't fill it.
+- The case of A to Z doesn't matter, and the marks `, . ; : ! ? -` count as spaces. So do a phone's
+  `– — …`. Any other mark is part of a word, so that word can't be tied.
+- Whenever a word is typed and the ferry can't pull, the advice under the phrase gives a true reason.
+  If the only trouble is that the last word needs more letters to be one from the locker, it's calmly
+  said to be unfinished. But letters that already overrun the rope are a mistake.
+- Picking a locker word puts it at the end, or takes it out if it's already there. Words come off the
+  end to make room, and any half-typed or unknown word is dropped.
+- The practice rope takes any 20 letters. There alone, the apostrophes `'` and `’` count as spaces, and
+  these letters and their capitals go on the rope as the plain letter, and pair with it: àáâãäå, ç, èéêë,
+  ìíîï, ñ, òóôõöø, ùúûü and ýÿ. Anything else is refused, such as Ł, ß, a digit, or an accent that's a
+  character of its own.
+
+### Sailings, tides and gales
+
+| Sailing | Letters of rope | Words in the locker | The bosun's best is at least | A gale adds up to |
+|-|-|-|-|-|
+| Dawn | 11 | 8 | 5 | 1 |
+| Noon | 15 | 10 | 8 | 2 |
+| Night | 19 | 12 | 15 | 3 |
+
+- A sailing's locker is drawn from 577 built-in words, and is drawn again until it allows that least
+  grip. With a whole dictionary, PLANT PLANTS would be the answer to everything. The lessons have a few
+  words of their own.
+- The date is the player's own, and everyone gets the same lockers for a date.
+- The bosun's phrase is the best that the locker allows. **The tide never demands more grip than that
+  known phrase achieves** on that length of rope.
+- A sailing's tide demands the **moon's share** of the bosun's grip. That runs from 55% at the moon's
+  quarters to 85% at the new and the full moon, and is rounded up.
+- A **gale** blows on every Friday from January 15, 2027 on, but never on a lesson or the practice rope.
+  It adds its figure to the rounded share, and the sum is the tide's demand everywhere. The lockers, the
+  ropes and the bosun's phrases don't change.
+- A gale stops at the bosun's best, so it can add less, or nothing, as at dawn on January 22, 2027. Where
+  the demand is the bosun's best, as at about half of a gale's sailings, any phrase that holds earns a star.
+- In a gale, the **orders**, which give the demand, end with what it really adds, even if that's
+  "The gale adds 0." Whatever it adds, the heading ends with "and a gale", the sky is stormy, and Copy
+  results begins with a line that ends ", in a gale". The tide table marks the day with a sign for wind,
+  but its water shows only the moon's share.
+
+### Help from the bosun and the mate
+
+Both help at every berth, and neither on the practice rope.
+
+- Each word that the bosun gives away is a **hint**. A press that comes less than half a second after one
+  that gave a word gives nothing and logs nothing, whether it's by mouse, touch or key. So a double click
+  costs one hint.
+- In each locker word that isn't in the phrase, the mate **marks** the letters that would pair with one now
+  drawn on the rope if the word came next, whether or not there's room. Half-typed letters count, and any
+  that overrun the rope don't. A marked word still reads as a word, on screen and aloud.
+- The mate's **goal** is any phrase that holds, until the berth has an anchor. Then it's any that matches
+  the bosun's grip.
+- A **change** moves one word to another place, takes one out, swaps one in its place for a locker word
+  that isn't in the phrase, or puts such a word in anywhere. It has to leave a phrase that may be tied.
+- The **count** is exactly the fewest changes that reach the goal. It's free, and it's shown in the harbor
+  and announced whenever the phrase is one of the berth's logged tries, unless the ferry is pulling.
+- Ask the mate is beside the count, and gives a **nudge**. Of the changes that bring the goal one nearer,
+  that names the one that leaves the most grip. Ties go by the order of the four kinds above, and then to
+  the word nearest the quay. It never names a place or a word that isn't in the phrase, and alters nothing.
+- A nudge is logged once for each phrase at a berth. From then on it's shown with that phrase's count,
+  for the goal at that time. It's no hint, and costs no medal. Copy results counts a sailing's nudges.
+- Once the berth has a star, there's no count and no nudge.
+
+### The log
+
+- Tries, hints and nudges are saved in the browser, in a log that all of its tabs share. A half-typed
+  phrase isn't saved.
+- There's no limit on tries, and the same phrase counts once. A pull doesn't count if its words or its
+  sailing are changed, or the page is left, before the verdict.
+- What's been logged stays logged, so a later, worse try never costs a medal. Even a medal that was logged
+  without a day's gale stands everywhere, Copy results included, and pulling that phrase again in the gale
+  isn't another try.
 - Whenever the page opens on a saved log that it can't read, it says so, and starts afresh. The notice
   stays until the first try or hint is saved. The old text is then kept under `logbook.unread`, though
   nothing brings it back.
 - If the browser won't take a save, a toast says so until it's dismissed or a save works. What wasn't saved
   stays on show, and goes in with the tab's next save.
 
-A gale blows on every Friday from January 15, 2027 on, but never on a lesson or the practice rope:
+### What the page shows
 
-- It adds 1 at dawn, 2 at noon and 3 at night to the moon's share, once that's been rounded. The sum is
-  the tide's demand everywhere. The lockers, the ropes and the bosun's phrases don't change.
-- **It stops at the bosun's best,** since rule 3 outranks those figures. So it can add less, or nothing,
-  as at dawn on January 22, 2027. Where the demand is the bosun's best, as at about half of a gale's
-  sailings, any phrase that holds earns a star.
-- The orders end with what it really adds, even if that's "The gale adds 0." Whatever it adds, the
-  heading ends with "and a gale", the sky is stormy, and Copy results begins with a line that ends
-  ", in a gale".
-- The tide table marks the day with a sign for wind. The water there shows only the moon's share.
-- A medal that was logged without the gale, as by a tab that's still running the old page, stands
-  everywhere, Copy results included. Pulling that phrase again in the gale isn't another try.
-
-The mate works at every sailing and lesson, but not on the practice rope:
-
-- In each locker word that isn't in the phrase, the letters are marked that would pair with one now
-  drawn on the rope if the word came next, whether or not there's room. Half-typed letters count, and
-  any that overrun the rope don't. A marked word still reads as a word, on screen and aloud.
-- The goal is any phrase that holds, until the berth has an anchor. Then it's any that matches the
-  bosun's grip. Once the berth has a star, there's no count and no nudge.
-- A change moves one word to another place, takes one out, swaps one in its place for a locker word that
-  isn't in the phrase, or puts such a word in anywhere. It has to leave a phrase that may be tied.
-- The count is exactly the fewest changes that reach the goal. It's free, and it's shown in the harbor
-  and announced whenever the phrase is one of the berth's logged tries, unless the ferry is pulling.
-- Ask the mate is beside the count. Of the changes that bring the goal one nearer, the nudge names the
-  one that leaves the most grip. Ties go by the order of the four kinds above, and then to the word
-  nearest the quay. It never names a place or a word that isn't in the phrase, and alters nothing.
-- A nudge is logged once for each phrase at a berth. From then on it's shown with that phrase's count,
-  for the goal at that time. It's no hint, and costs no medal. Copy results counts a sailing's nudges.
+- While a pair's letters are still apart, a thread of their color joins them. It swells into a pinch
+  when they meet.
+- Pointing at a letter traces its loop. The player points by moving or pressing the mouse, by touch, or by
+  tabbing to the letter on the chart. A letter that comes to a resting mouse traces nothing.
+- Once a pull begins, its commentary and then its verdict stay on show until the player points at a letter.
+- On a screen under 640 pixels wide, the locker comes straight after the harbor, so that at 390 by 664
+  the whole tangle, the verdict, the mate and every word fit in view together. The rest may need a
+  scroll. Nothing covers the control that has the focus, so toasts are at the top there.
+- In a dark or a light contrast theme, every word and number can be read, and the locker's marks, the
+  gauge's lit pips, the medals and the tide table's water all show. The harbor keeps its own colors.
 
 ## Limits
 
 - **A saved log that can be read is believed.** Its tries aren't judged again, so one that's edited by
   hand can show any medal or grip, and Copy results passes that on. If such a try may not be tied, or
   is at the goal already, it gets no count.
-- **The log is kept in the browser's local storage.** Stet's guide says that a browser that's killed can
-  lose a minute of saves there, and that two tabs that save within a few milliseconds can lose one.
-- **Old tabs share the log.** Whatever this page has saved, a tab from before the mate can save its tries
-  and hints, and it keeps this page's nudges. A tab of an *interim* release, which has the mate but refuses
-  José on the practice rope, can save too, except as below. It stops showing nudges once this page has
-  rewritten the log, though they're all kept.
-- **An interim tab that saves anything can still block a tab of an older release** that was opened before
-  it. The blocked tab says "Your changes couldn't be saved on this device.", and the tries, hints and
-  nudges that it can't save are lost. Reloading it lifts the block.
-  - One from before the mate is blocked from each interim save of the log until this page next opens or
-    saves the log.
-  - One with the mate but no gales is blocked the other way round: from when this page opens or saves the
-    log until the next interim save of it. No form of the log suits both.
-- **A tab that has been open since before there were gales has none,** until it's reloaded. The medals
-  that it logs stand, and it can log a phrase a second time, if the gale had judged it differently.
+- **A save can be lost, or slow.** The log is in the browser's local storage. A browser that's killed can
+  lose a minute of saves there, and two tabs that save within a few milliseconds can lose one. A save takes
+  up to half a second on a log of five years at 30 tries a day.
+- **A pull can outlast leaving the page.** If the player comes back by Back, and the browser has kept the
+  page, the pull goes on and is logged.
 - **A count can come a moment late.** The mate searches in a worker while the ferry pulls, and keeps each
   answer until the page is reloaded. A try that's tied again after a reload, or for a new goal, waits
   for its search. That's usually too short to notice, but can be about a second on the rare night that
   has 50,000 phrases. If the worker fails to load, or hasn't loaded two seconds after it's asked, the
   page pauses to search by itself, and gives the same count.
-- **A bead's rim may lose a pixel** at the picture's left edge on a phone, though its letter stays whole.
-  That's very rare with a locker's words, and about 1 in 300 with random letters on the practice rope.
+- **A letter's bead may lose a pixel of its rim** at the picture's left edge on a phone, though the letter
+  stays whole. That's very rare with a locker's words, and about 1 in 300 with random letters in Practice.
+- **A long try can overflow its list** on a narrow phone, such as one 320 pixels wide. Its grip is pushed
+  partly out of sight, and the list scrolls sideways.
+- **Chromium can drop a letter that's typed over a ß.** Type "straße", select it all and type "onion",
+  and the field holds "nion". Any field that's styled in capitals does the same.
+
+### Old tabs
+
+A tab that's left open goes on running its own release, and shares the log with newer ones. An **interim**
+release is one that came after the mate and before today's form of the log. You can tell one because it has
+the mate, but refuses José on the practice rope.
+
+- Whatever this page has saved, a tab from before the mate can save its tries and hints, and it keeps this
+  page's nudges. An interim tab can save too, except as below. It stops showing nudges once this page has
+  rewritten the log, though they're all kept.
+- **An interim tab that saves anything can block a tab of an older release** that was opened before it.
+  The blocked tab says "Your changes couldn't be saved on this device.", and the tries, hints and nudges
+  that it can't save are lost. Reloading it lifts the block. No form of the log prevents both of these.
+  - A tab from before the mate is blocked from each interim save of the log until this page next opens or
+    saves the log.
+  - An interim tab that has no gales is blocked the other way round, from when this page opens or saves
+    the log until the next interim save of it.
+- **A tab from before there were gales has none,** until it's reloaded. The medals that it logs stand, and
+  it can log a phrase a second time, if the gale had judged it differently.
+
+To keep old tabs saving, the page saves everything through saving.stet and never by one of Stet's slots,
+and the form in rules/saved_log.stet gets no new fields. The page tests have a model of an old tab, and
+test/saves.py checks that the page leaves nothing that would block one. slow/old_tabs.py builds real ones
+from git. Neither `stet test` nor its scripts run that, so run it after any change to what's saved. None of
+this is proved, and the two blocks were only tried by hand.
 
 ## What's proved
 
-The rules below are proved for every input. Here a *berth* is a sailing or a lesson. A phrase *may be
-tied* if it isn't empty, its words are in the locker, none is used twice, and it fits the rope.
-
-They all share two gaps:
-
-- **What you see is only tested.** The proofs cover the answers that the rules work out. They don't
-  cover the page's asking about the right phrase and berth, or its wording and drawing of the answer.
-- **Nothing proves that an answer comes.** A call might panic, or a search might never end.
+The table's first column is proved for every input, with two gaps. **What you see is only tested,** since
+no proof covers the page's asking about the right phrase and berth, or its wording and drawing of the
+answer. And **nothing proves that an answer comes,** so a call might panic, or a search never end.
 
 | Proved | Where the proof stops |
 |-|-|
-| **Loops.** The first and second of each letter make a loop, as do the third and fourth, and so on. There are no other loops, and no two share a letter. | |
-| **Grip** counts each pair of loops whose ends alternate, once. Loops that are nested or side by side never count. The chart is given that many dots. | Where the dots go is only tested. |
-| **The pull.** Exactly the loops that grip no other run out, once each, from the ferry's end. Losing them costs no grip. | |
-| **Typing.** Text is split into words at spaces and the ten marks above. A to Z are made small, and at a berth nothing else is changed. | What counts as a space is Stet's `Char.is_space`. The practice rope's apostrophes and accents are only tested, though on every character of Unicode. |
-| **Tying.** A berth judges exactly the phrases that may be tied. The letters that it judges are the words end to end, and are the same ones that are given for drawing. | This needs a locker's words to be plain letters, which is checked each time that one is stocked. |
-| **The practice rope** takes any letters from A to Z that fit, and gives a true reason for refusing anything else. | This is after its apostrophes and accents have been made plain. |
-| **Advice.** Once a word is typed at a berth, there's a complaint exactly when the phrase may not be tied, and it's a true one. It's "unfinished" exactly when the letters fit, and the only trouble is a last word that's still being typed and is the start of a locker word. | That locker word may be in the phrase already, or too long for the rope that's left. Telling whether a word is still being typed is only tested. |
-| **Picking** a locker word puts it in or takes it out. The other words stay in order, and only as many come off the end as have to. What's left may be tied, or is empty. | This is for a word that fits the rope, and a phrase that's empty or may be tied. Picking after a mistake or a half-typed word is only tested. |
-| **The verdict.** A phrase holds exactly when its grip meets the demand, and earns a star exactly when it equals the bosun's. | |
-| **The bosun's phrase** may be tied. No other that may be tied has more grip, or as much from less rope. | That the hints spell it out is only tested. |
-| **Every berth can be won.** Its tide demands at least 1, and no more than the bosun's grip. | That a good enough locker is found for every day is only tested. |
-| **A sailing** has its own length of rope, only built-in words, and a locker that allows its least grip. Without a gale, it demands the moon's share of the bosun's grip, rounded up. That rises from 55% at the quarters to 85% at the new and the full moon. | The moon's phase on a date is only tested. So are the figures for ropes, lockers and least grips, and that everyone gets the same lockers. |
-| **A gale** blows at the sailings of every Friday from January 15, 2027 on, and changes no other day. It adds the sailing's figure to the demand, up to the bosun's best, and the amount given for the orders is what it added. It leaves the locker, the rope and the bosun's phrase alone. It never makes a phrase do better, and never costs one its star. | The figures 1, 2 and 3 are only tested, as is that lessons and practice have no gale. The weekday is Stet's `Date.weekday`. |
-| **A word's marks** are exactly its letters that would pair with one on the rope, if it came next. | |
-| **The mate's goal.** The mate helps exactly when the phrase is a logged try and the berth has no star. The goal is to hold until some try has held, and then to match the bosun. | |
-| **The count** is exactly the fewest changes that reach the goal. Every phrase that may be tied and is short of the goal gets one. | |
-| **The nudge** is for a change that brings the goal one nearer. Of those changes, it leaves the most grip, with ties settled as above. It names no word that isn't in the phrase. | |
-| **The logbook.** Logging never loses or changes a try or a nudge, lowers a count of hints, or touches another berth. A try is logged unless its phrase has already done at least as well there. A nudge is logged once for a phrase, and changes no try or hint. | This is about the logbook in memory. Saving it, reading it back and keeping each berth under its own name are only tested. A save can be lost, and a log that can't be read is replaced by an empty one. |
-| **A berth's medal** is the best that any of its logged tries earned. | A saved try isn't judged again (see Limits). |
-| **The page logs only tries that a berth has judged.** | It covers `log.record`, which is the one way to log a try today, and rests on Stet's experimental model of pages. |
+| **Loops and grip** follow their three rules exactly. A loose loop runs out once, and costs no grip. The chart is given a dot for each grip. | Where the dots go is only tested. |
+| **Typing** splits words at spaces and the ten marks, and makes A to Z small. A berth changes nothing else. The last word is still being typed until a space or mark follows it. | A space is whatever Stet's `Char.is_space` says. |
+| **A berth judges** exactly the phrases that may be tied, by their letters end to end, which are those given for drawing. A phrase holds exactly when its grip meets the demand, and earns a star exactly when it equals the bosun's. | This needs a locker's words to be plain letters, which is checked as it's stocked. |
+| **The practice rope** takes any letters from A to Z that fit, and gives a true reason for refusing anything else. | Making apostrophes and accents plain is only tested, on all of Unicode. |
+| **The advice** at a berth follows its rule exactly, and never complains of a phrase that may be tied. | An "unfinished" word may be the start of one that's used already, or won't fit. |
+| **Picking** keeps the other words in order, and takes off only as many as it has to. What's left may be tied, or is empty. | This is for a word that fits the rope. Picking after a mistake or a half-typed word is only tested. |
+| **The bosun's phrase** may be tied. No other has more grip, or as much from less rope. | That the hints spell it out is only tested. |
+| **Every berth can be won,** and demands a grip of at least 1. | Finding a locker for every day is only tested, on a month and a few distant days. |
+| **A sailing** has its length of rope, only built-in words and its least grip. Without a gale, it demands the moon's share. | The moon's phase is only tested, against eclipses from 1919 to 2186. So are the figures in the table of sailings, and that everyone gets the same lockers. |
+| **A gale** blows on just its days, changes only the demand, by its rule, and gives the orders what it added. It never helps a phrase, or costs one its star. | That lessons and practice have none is only tested. The weekday is Stet's `Date.weekday`. |
+| **The mate's** marks, goal, count and choice of nudge follow their rules exactly. There's a count for each logged try that may be tied and is short of the goal, until the berth has a star. | |
+| **Logging** never loses or changes a try or a nudge, lowers a count of hints, or touches another berth. A try is logged unless its phrase has already done as well there. A nudge is logged once, and changes no try or hint. A berth's medal is the best of its tries'. | This is about the log in memory. Saving it, reading it back, sharing it and keeping each berth under its own name are only tested. See Limits too. |
+| **The page logs only tries that a berth has judged.** | This covers `log.record`, which is the one way to log a try today, and rests on Stet's experimental model of pages. |
 
-The claims are in site/src/rules, except for the chart's dots, in site/src/shapes/brackets.stet, and the
-last one, in site/src/app.stet.
-
-## What's checked as it runs
-
-The page panics if a locker has a word that isn't plain letters, if a lesson's locker has no grip in
-it, or if a rope is laid out with more letters than it has room for. A saved log that can't be read is
-set aside, and the game starts with an empty one.
+The claims are in site/src/rules, shapes/brackets.stet and app.stet. Three things are checked as the page
+runs instead. It panics if a locker has a word that isn't plain letters, if a lesson's locker has no grip
+in it, or if a rope is laid out with more letters than it has room for.
 
 ## What's only tested
 
-- That a locker is found for every day. The tests try a month of days and a few distant ones. They pin
-  the word list, one locker and another day's best phrases, since a change there changes past days.
-- The moon's phase, against eclipses from 1919 to 2186, and the names of the tides.
-- That a pull is about the phrase and the berth on show, and that the loops still drawn have all of the
-  grip. These are `tested claim`s in deck.stet and pull.stet, tried after each event in the page tests.
-- Saving and sharing the log, and the notice for one that can't be read. site/src/log_sample.json is a
-  log as players' browsers held it before there was a mate.
-- Old tabs. The page tests have a model of one, and test/saves.py checks that the page leaves nothing that
-  would block one. slow/old_tabs.py builds real ones from git, and isn't part of the gate, so run it after
-  any change to what's saved. The two blocks in Limits were tried by hand.
-- The mate, against a plain model, for every phrase of the lessons, a week of dawns, two in a gale and
-  some tight ropes. test/stalled.py has the worker's download fail, hang or come late, and wants the
-  count within five seconds of the verdict. The longest searches were only timed by hand.
-- The half second between hints, by mouse, touch and key.
-- All that's drawn. Generated tangles, on each length of rope and at each stage of a pull, have to keep
-  the middle of the rope in the picture, with pinched letters touching and no letter hiding another.
-  Nothing but the waves may be painted over a letter. The rope, its pinches, the chart's brackets and
-  dots, the moons and the tide table's water are read back from the page, and so is how wide a pinch
-  is painted as it closes. Nothing checks the scenery, beyond that a gale's storm is there and behind the
-  rope, or the rest of how it all looks.
-- Contrast themes, by test/contrast.py, which measures the pixels of each letter and sign on each kind of
-  screen, apart from the text in the phrase's field. It uses Chromium's two stand-in themes, and Windows
-  itself hasn't been tried.
-- The page itself: typing, picking, dragging, tracing by pointer and by key, a mouse at rest, interrupted
-  pulls, reloads, two tabs, midnight, and what a phone has in view. A test plays the sounds, but nothing
-  checks how they sound.
+The tests cover these things too.
 
-## The code
+- They check the tides' names, and pin the word list and two days' sailings, since changing words.txt
+  changes every day's lockers, including past ones.
+- After each event, the `tested claim`s in deck.stet and pull.stet check that a pull is about the phrase
+  and the berth on show, and that the loops still drawn have all of the grip.
+- They try failed saves, unreadable logs and old ones, such as log_sample.json, from before the mate.
+- They compare the mate with a plain model, for every phrase of the lessons, nine dawns and some tight
+  ropes. test/stalled.py has the worker's download fail, hang or come late, and wants the count within
+  five seconds of the verdict. The longest searches were only timed by hand.
+- Generated tangles have to keep the middle of the rope in the picture, with pinched letters touching and
+  no letter hiding another. Nothing but the waves may be painted over a letter. The rope, its pinches, the
+  chart, the moons and the tide table's water are read back from the page. Nothing checks the rest of how
+  it looks, except that a gale's storm is there and behind the rope.
+- test/contrast.py measures the pixels of each letter and sign, apart from the text in the phrase's field.
+  It uses Chromium's two stand-in contrast themes, and Windows itself hasn't been tried.
+- They play the page by mouse, touch and key, including the example above, hasty hints, interrupted pulls,
+  reloads, two tabs, midnight and a phone's screen. They play the sounds, but nothing checks how they sound.
+
+## Working on the code
+
+    stet test       # runs the tests, and with --scripts those in test/, which need Python and Chromium
+    stet prove      # proves the claims
+    stet release    # writes the site to site/dist
 
 | In site/src | What it has |
 |-|-|
-| rules/ | Loops, phrases, tides, gales, lessons, the mate and the logbook, with no page in them |
+| rules/ | Loops, phrases, tides, gales, lessons, the mate and the log, with no page in them |
 | shapes/ | The geometry of the tangle, its motion and the chart |
-| views/ | The harbor, the chart and the controls, each with its style sheet |
+| views/ | The harbor, the chart and the controls, with their style sheets |
 | The files at the top | The page, and its state: the deck, the pull, the log, the mate's reckoning, and so on |
 
-Two rules keep old tabs saving. Everything is saved through saving.stet and never by a slot, and the saved
-log, whose form is in rules/saved_log.stet, gets no new fields.
+A file's tests are beside it, so phones are in screen.tests. Two subjects span several files, and have
+gales.tests and shared_log.tests to themselves. What the tests share is in helpers.tests,
+rules/date_helpers.tests and rules/log_helpers.tests. Some spec functions and tests' models look just like
+the code that they check. Keep them apart, or one slip would change both.
 
 The page uses Stet's look, icons, tabs, dialog, toasts and extra/sortable. It leaves out three parts
 that might seem to fit. The combobox would cover the locker, which already shows every word that can be

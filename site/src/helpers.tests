@@ -47,6 +47,10 @@ pub fn go_to(tab: BrowserTab, day: Str, sailing: Str) {
 pub fn try_out(tab: BrowserTab, phrase: Str) {
   tab.set_frame_rate(4)
   tab.type("Your phrase", phrase)
+  let_her_pull(tab)
+}
+
+pub fn let_her_pull(tab: BrowserTab) {
   tab.click("Let the ferry pull")
   wait(12s)
 }

@@ -48,8 +48,8 @@ and **Practice** has a rope with no locker and no tide.
 - The case of A to Z doesn't matter, and the marks `, . ; : ! ? -` count as spaces. So do a phone's
   `– — …`. Any other mark is part of a word, so that word can't be tied.
 - Whenever a word is typed and the ferry can't pull, the advice under the phrase gives a true reason.
-  If the only trouble is that the last word needs more letters to be one from the locker, it's calmly
-  said to be unfinished. But letters that already overrun the rope are a mistake.
+  If the only trouble is that the word being typed needs more letters to be one from the locker, it's
+  calmly said to be unfinished. But letters that already overrun the rope are a mistake.
 - Picking a locker word puts it at the end, or takes it out if it's already there. Words come off the
   end to make room, and any half-typed or unknown word is dropped.
 - The practice rope takes any 20 letters. There alone, the apostrophes `'` and `’` count as spaces, and
